@@ -1,0 +1,6 @@
+#!/bin/sh
+# Runs the built program, $PROGRAM, in an empty folder.
+set -eu
+
+"$PROGRAM" frame > frame.ppm
+[ "$(head -n 2 frame.ppm | tr '\n' ' ')" = "P6 960 540 " ]
