@@ -3,10 +3,12 @@ import io
 import ./picture { Picture }
 import ./raster
 import ./shapes
+import ./story { Story }
 
 // The Street Comes Back: a walk to the bakery, painted by the sounds that reach her.
 type Command =
   | frame(Still)  // save one frame as a PPM
+  | diary         // print what she hears and learns in each week
 
 data Still {
   out: cli.File?,  // where to save it, in place of standard output
@@ -19,6 +21,7 @@ fn save(out: cli.File?, contents: [u8]) { io.save_or_print(out?.path(), add => a
 
 fn run(command: Command) {
   match command {
+    :diary => io.write_stdout(Story.tell().diary())
     :frame(still) => {
       var drawing = Picture {}
       drawing.fill(shapes.disc(shapes.point(48.0, 27.0), 12.0), 0xff6b57)

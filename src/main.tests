@@ -22,3 +22,14 @@ test "a file that can't be saved is reported" with scenarios {
     expect result.exit_code == 1 and result.stderr.contains("no such file or folder")
   })
 }
+
+test "the diary goes from the buses to the whistle" with scenarios {
+  with_tool(() => {
+    diary = run_command("diary").stdout
+    expect diary.starts_with(
+      "Week 1: she hears 30 of the 900 notes that come her way.\n  New: buses.\n"
+    )
+    expect diary.contains("  It's far too much.\nWeek 5")
+    expect diary.ends_with("  New: whistle.\n")
+  })
+}

@@ -18,6 +18,11 @@ pub data Time { week: Week, tick: Int }
 
 pub fn Time.of_frame(frame: Frame) -> Time { Time { week: frame / ticks + 1, tick: frame % ticks } }
 
+// The number of frames from an earlier moment to this one.
+pub fn Time.since(self, earlier: Time) -> Int {
+  (@week - earlier.week) * ticks + @tick - earlier.tick
+}
+
 // From their door, along the pavement, over the square and the crossing, to the bakery.
 const footpath = [
   point(19.0, 37.8),

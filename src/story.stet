@@ -1,0 +1,96 @@
+// The seven walks: what she hears on each, when it's too much, and when she learns each sound.
+import ./hearing { Heard }
+import ./sounds { Sound, Soundscape }
+import ./walk { Time, Week }
+
+// She has all the street's sounds for a week before she starts to pick them apart.
+const first_week_of_learning = 5
+
+// She attends to one sound at a time, for this many ticks, and by then it has settled.
+const lesson_ticks = 30
+
+// The number of unfamiliar sounds that she can take with ease, and the number that's far too much.
+const comfortable = 5
+const overwhelming = 11
+
+// `heard` is in order, and `lessons` has the note from which she learned each sound.
+pub type Story {
+  pub readonly street: Soundscape,
+  pub readonly heard: List<Heard>,
+  pub readonly lessons: List<Heard>,
+}
+
+pub fn Story.tell() -> Story {
+  street = Soundscape.simulate()
+  var heard = List<Heard>()
+  for week in 1..=walk.weeks { heard.append(hearing.listen(week, street.arrivals)) }
+  Story { street, lessons: learn(heard), heard }
+}
+
+// Whenever her attention is free, she learns the next unfamiliar sound that she hears.
+fn learn(heard: [Heard]) -> List<Heard> {
+  // She only learns from a note that she has heard, and she learns no sound twice.
+  claim every lesson in result { heard.has(lesson) }
+  claim every i in 0..result.size {
+    every j in 0..i { result[i].sound() != result[j].sound() }
+  }
+
+  var lessons = List<Heard>()
+  for note in heard {
+    if note.week < first_week_of_learning or note.arrival.tick < 0 { continue }
+    if note.sound().doorway is none or lessons.any(lesson => lesson.sound() == note.sound()) {
+      continue
+    }
+
+    if lessons.last() is some(last) and note.time().since(last.time()) < lesson_ticks { continue }
+    lessons.push(note)
+  }
+
+  lessons
+}
+
+// How far a sound has settled on its doorway, from 0 to 1.
+pub fn Story.settled(self, sound: Sound, now: Time) -> F64 {
+  lesson = @lessons.first_where(note => note.sound() == sound) else return 0.0
+  (F64(now.since(lesson.time())) / F64(lesson_ticks)).clamp(0.0, 1.0)
+}
+
+// Whether she has heard the sound yet.
+pub fn Story.has_met(self, sound: Sound, now: Time) -> Bool {
+  @heard.any(
+    note => note.sound() == sound and (note.week, note.arrival.tick) <= (now.week, now.tick)
+  )
+}
+
+// How much too much it is, from 0 to 1. It grows with the sounds that she has met and not learned.
+pub fn Story.strain(self, now: Time) -> F64 {
+  unfamiliar =
+    Sound.all.filter(sound => @has_met(sound, now)).sum(sound => 1.0 - @settled(sound, now))
+  ((unfamiliar - F64(comfortable)) / F64(overwhelming - comfortable)).clamp(0.0, 1.0)
+}
+
+// A few lines on each week.
+pub fn Story.diary(self) -> Text {
+  var diary = ""
+  for week in 1..=walk.weeks {
+    count = @heard.count(note => note.week == week)
+    diary.add(
+      "Week {week}: she hears {count} of the {@street.arrivals.size} notes that come her way.\n"
+    )
+    end = Time { week, tick: walk.ticks }
+    met = Sound.all.filter(sound => {
+      @has_met(sound, end) and not @heard.any(note => note.week < week and note.sound() == sound)
+    })
+
+    if not met.is_empty() { diary.add("  New: {names(met)}.\n") }
+    if @strain(end) == 1.0 { diary.add("  It's far too much.\n") }
+    learned = @lessons.filter(note => note.week == week).map(note => note.sound())
+    if not learned.is_empty() { diary.add("  Learned: {names(learned)}.\n") }
+  }
+
+  diary
+}
+
+fn names(some_sounds: [Sound]) -> Text {
+  some_sounds.map(sound => sound.name.replace("_", " ")).join(", ")
+}

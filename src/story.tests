@@ -1,0 +1,34 @@
+test "it's calm, then far too much, and then calm again" {
+  story = Story.tell()
+  for tick in 0..walk.ticks {
+    for week in [1, 2, 7] { expect story.strain(Time { week, tick }) == 0.0 }
+    expect story.strain(Time { week: 3, tick }) < 0.5
+  }
+
+  expect story.strain(Time { week: 4, tick: 150 }) == 1.0
+  expect story.strain(Time { week: 5, tick: 0 }) == 1.0
+  expect story.strain(Time { week: 6, tick: 120 }) == 0.0
+}
+
+test "nothing settles before the fifth week, and all but the whistle has by the last" {
+  story = Story.tell()
+  for sound in Sound.all {
+    expect story.settled(sound, Time { week: 4, tick: walk.ticks - 1 }) == 0.0
+    expect story.settled(sound, Time { week: 7, tick: 0 })
+      == if sound == :whistle { 0.0 } else { 1.0 }
+  }
+}
+
+test "sounds settle one at a time, after she has met them, and stay settled" {
+  story = Story.tell()
+  for frame in 1..walk.weeks * walk.ticks {
+    now = Time.of_frame(frame)
+    expect Sound.all.count(sound => 0.0 < story.settled(sound, now) < 1.0) <= 1
+    for sound in Sound.all {
+      expect story.settled(sound, now) >= story.settled(sound, Time.of_frame(frame - 1))
+      if story.settled(sound, now) > 0.0 { expect story.has_met(sound, now) }
+    }
+  }
+}
+
+expect learn([]).is_empty()
