@@ -1,9 +1,8 @@
 import cli
 import io
-import ./picture { Picture }
-import ./raster
-import ./shapes
+import ./film { Width }
 import ./story { Story }
+import ./walk { Frame, Time }
 
 // The Street Comes Back: a walk to the bakery, painted by the sounds that reach her.
 type Command =
@@ -11,22 +10,20 @@ type Command =
   | diary         // print what she hears and learns in each week
 
 data Still {
-  out: cli.File?,  // where to save it, in place of standard output
+  number: Frame,       // from 0 to 1679, with 240 in each week
+  width: Width = 960,  // in pixels
+  out: cli.File?,      // where to save it, in place of standard output
 }
 
 Command is cli.Cli
-Still is cli.Cli { out as "-o --out FILE" }
+Still is cli.Cli { number as "NUMBER", out as "-o --out FILE" }
 
 fn save(out: cli.File?, contents: [u8]) { io.save_or_print(out?.path(), add => add(contents)) }
 
 fn run(command: Command) {
   match command {
     :diary => io.write_stdout(Story.tell().diary())
-    :frame(still) => {
-      var drawing = Picture {}
-      drawing.fill(shapes.disc(shapes.point(48.0, 27.0), 12.0), 0xff6b57)
-      save(still.out, raster.paint(drawing, 960, 540, 10.0).to_ppm())
-    }
+    :frame(still) => save(still.out, film.frame(Time.of_frame(still.number), still.width).to_ppm())
   }
 }
 

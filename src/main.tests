@@ -11,14 +11,14 @@ fn is_ppm(name: Str, width: Int, height: Int) -> Bool {
 
 test "frame saves a PPM" with scenarios {
   with_tool(() => {
-    expect run_command("frame -o a.ppm") == CommandResult {}
+    expect run_command("frame 0 -o a.ppm") == CommandResult {}
     expect is_ppm("a.ppm", 960, 540)
   })
 }
 
 test "a file that can't be saved is reported" with scenarios {
   with_tool(() => {
-    result = run_command("frame -o missing/a.ppm")
+    result = run_command("frame 0 -o missing/a.ppm")
     expect result.exit_code == 1 and result.stderr.contains("no such file or folder")
   })
 }

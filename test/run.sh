@@ -2,5 +2,5 @@
 # Runs the built program, $PROGRAM, in an empty folder.
 set -eu
 
-"$PROGRAM" frame > frame.ppm
+"$PROGRAM" frame 0 > frame.ppm
 [ "$(head -n 2 frame.ppm | tr '\n' ' ')" = "P6 960 540 " ]
