@@ -1,10 +1,14 @@
 // Puts a frame together.
+import ./buses
 import ./houses
+import ./people
 import ./picture { Picture }
 import ./raster { Image }
 import ./scenery
+import ./shapes { Point, point }
+import ./sounds { Sound }
 import ./street { House }
-import ./walk { Time }
+import ./walk { Bus, Time }
 
 pub type Width = Int where 16 <= it <= 16384, "a width is from 16 to 16384 pixels"
 
@@ -17,22 +21,55 @@ fn prop(foot: F64, draw: fn(edit Picture)) -> Prop {
   Prop { foot, drawing }
 }
 
+// A figure that's drawn around the origin, stood at a place. It faces left if `facing` is -1.
+fn figure(place: Point, facing: F64, draw: fn(edit Picture)) -> Prop {
+  sketch = prop(0.0, draw).drawing
+  prop(place.y, (edit part) => part.overlay(sketch, p => place + point(p.x * facing, p.y)))
+}
+
+fn props(now: Time) -> List<Prop> {
+  tick = F64(now.tick)
+  var standing = List<Prop>()
+  for house in House.all {
+    standing.push(prop(house.door().y, (edit part) => houses.draw(edit part, house)))
+  }
+
+  for tree in scenery.trees {
+    standing.push(prop(tree.foot.y, (edit part) => tree.draw(edit part, now.week)))
+  }
+
+  for bus in Bus.all {
+    standing.push(prop(bus.place(tick).y, (edit part) => buses.draw(edit part, bus, tick)))
+  }
+
+  for sound in Sound.all {
+    for voice in 0..sound.voices() {
+      // The cyclist rides to the left, and the neighbors face away from their doors.
+      place = sound.source(voice, tick)
+      beat = now.tick - sound.delay(voice)
+      standing.push(figure(place, -1.0, (edit part) => people.draw_maker(edit part, sound, beat)))
+    }
+  }
+
+  has_turned = now.week == walk.weeks and walk.progress(tick) == 1.0
+  facing = if has_turned { -1.0 } else { 1.0 }
+  standing.push(figure(walk.his_place(tick), 1.0, (edit part) => people.draw_him(edit part, tick)))
+  standing.push(
+    figure(
+      walk.her_place(tick),
+      facing,
+      (edit part) => people.draw_her(edit part, tick, has_turned),
+    )
+  )
+  standing.sort_by(each_prop => each_prop.foot)
+  standing
+}
+
 fn scene(now: Time) -> Picture {
   var canvas = Picture {}
   scenery.draw_sky(edit canvas, now)
   scenery.draw_ground(edit canvas, now)
-
-  var props = List<Prop>()
-  for house in House.all {
-    props.push(prop(house.door().y, (edit part) => houses.draw(edit part, house)))
-  }
-
-  for tree in scenery.trees {
-    props.push(prop(tree.foot.y, (edit part) => tree.draw(edit part, now.week)))
-  }
-
-  props.sort_by(standing => standing.foot)
-  for standing in take props { canvas.marks.append(standing.drawing.marks) }
+  for standing in props(now) { canvas.marks.append(standing.drawing.marks) }
   canvas
 }
 

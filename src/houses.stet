@@ -18,8 +18,8 @@ table look(house: House) -> Look {
   :florist    => Look { wall: 0x6f68a5, tiles: 0x3f3f7a, roof: :gable, height: 8.8 }
   :home       => Look { wall: 0xb07f8c, tiles: 0x66456f, roof: :gable, height: 8.6 }
   :nest       => Look { wall: 0x5c78ab, tiles: 0x5c78ab, roof: :stepped, height: 8.8 }
-  :cycle_shop => Look { wall: 0x7d649c, tiles: 0x2f3169, roof: :hipped, height: 8.8 }
-  :kennel     => Look { wall: 0x4f8490, tiles: 0x2f3169, roof: :gable, height: 8.6 }
+  :cycle_shop => Look { wall: 0x7d649c, tiles: 0x6a6fae, roof: :hipped, height: 8.8 }
+  :kennel     => Look { wall: 0x4f8490, tiles: 0x6a6fae, roof: :gable, height: 8.6 }
   :cobbler    => Look { wall: 0x8f7fb0, tiles: 0x66456f, roof: :hipped, height: 9.0 }
 }
 

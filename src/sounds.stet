@@ -42,13 +42,16 @@ pub fn Sound.is_made_at(self, tick: Int) -> Bool { @rhythm[tick.floor_mod(@rhyth
 claim every sound: Sound { sound.is_made_at(0) }
 
 // How many places the sound comes from.
-fn Sound.voices(self) -> Int {
+pub fn Sound.voices(self) -> Int {
   match self {
     :buses => Bus.all.size
     :sparrows => walk.perches.size
     else => 1
   }
 }
+
+// A sound's voices take turns, so each is this many ticks behind the first.
+pub fn Sound.delay(self, voice: Int) -> Int { voice * @rhythm.size / @voices() }
 
 pub fn Sound.source(self, voice: Int, tick: F64) -> Point {
   match (self, @doorway) {
@@ -65,14 +68,13 @@ pub data Note { sound: Sound, voice: Int, tick: Int }
 
 pub fn Note.source(self) -> Point { @sound.source(@voice, F64(@tick)) }
 
-// Every note of one walk, in order. A sound's voices take turns.
+// Every note of one walk, in order.
 fn notes() -> List<Note> {
   var made = List<Note>()
   for tick in -walk.lead_in..walk.ticks {
     for sound in Sound.all {
       for voice in 0..sound.voices() {
-        delay = voice * sound.rhythm.size / sound.voices()
-        if sound.is_made_at(tick - delay) { made.push(Note { sound, voice, tick }) }
+        if sound.is_made_at(tick - sound.delay(voice)) { made.push(Note { sound, voice, tick }) }
       }
     }
   }
