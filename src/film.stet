@@ -1,4 +1,5 @@
 // Puts a frame together.
+import ./blooms
 import ./buses
 import ./houses
 import ./people
@@ -7,6 +8,7 @@ import ./raster { Image }
 import ./scenery
 import ./shapes { Point, point }
 import ./sounds { Sound }
+import ./story { Story }
 import ./street { House }
 import ./walk { Bus, Time }
 
@@ -27,7 +29,12 @@ fn figure(place: Point, facing: F64, draw: fn(edit Picture)) -> Prop {
   prop(place.y, (edit part) => part.overlay(sketch, p => place + point(p.x * facing, p.y)))
 }
 
-fn props(now: Time) -> List<Prop> {
+fn her_pose(story: Story, now: Time) -> people.Pose {
+  if story.strain(now) > 0.9 { return :wincing }
+  if now.week == walk.weeks and walk.progress(F64(now.tick)) == 1.0 { :turned } else { :walking }
+}
+
+fn props(story: Story, now: Time) -> List<Prop> {
   tick = F64(now.tick)
   var standing = List<Prop>()
   for house in House.all {
@@ -51,29 +58,32 @@ fn props(now: Time) -> List<Prop> {
     }
   }
 
-  has_turned = now.week == walk.weeks and walk.progress(tick) == 1.0
-  facing = if has_turned { -1.0 } else { 1.0 }
+  pose = her_pose(story, now)
+  facing = if pose == :turned { -1.0 } else { 1.0 }
   standing.push(figure(walk.his_place(tick), 1.0, (edit part) => people.draw_him(edit part, tick)))
   standing.push(
-    figure(
-      walk.her_place(tick),
-      facing,
-      (edit part) => people.draw_her(edit part, tick, has_turned),
-    )
+    figure(walk.her_place(tick), facing, (edit part) => people.draw_her(edit part, tick, pose))
   )
-  standing.sort_by(each_prop => each_prop.foot)
   standing
 }
 
-fn scene(now: Time) -> Picture {
+fn scene(story: Story, now: Time) -> Picture {
+  sound = blooms.draw(story, now)
   var canvas = Picture {}
   scenery.draw_sky(edit canvas, now)
   scenery.draw_ground(edit canvas, now)
-  for standing in props(now) { canvas.marks.append(standing.drawing.marks) }
+  canvas.marks.append(sound.ripples.marks)
+
+  // The discs pass in front of the upper terrace, but behind the couple and all else.
+  var standing = props(story, now)
+  standing.push(Prop { foot: F64(street.top_row) + 0.1, drawing: sound.discs })
+  standing.sort_by(part => part.foot)
+  for part in take standing { canvas.marks.append(part.drawing.marks) }
+  canvas.marks.append(sound.front.marks)
   canvas
 }
 
-pub fn frame(now: Time, width: Width) -> Image {
+pub fn frame(story: Story, now: Time, width: Width) -> Image {
   height = width * street.rows / street.columns
-  raster.paint(scene(now), width, height, F64(width) / F64(street.columns))
+  raster.paint(scene(story, now), width, height, F64(width) / F64(street.columns))
 }

@@ -23,7 +23,8 @@ fn save(out: cli.File?, contents: [u8]) { io.save_or_print(out?.path(), add => a
 fn run(command: Command) {
   match command {
     :diary => io.write_stdout(Story.tell().diary())
-    :frame(still) => save(still.out, film.frame(Time.of_frame(still.number), still.width).to_ppm())
+    :frame(still) =>
+      save(still.out, film.frame(Story.tell(), Time.of_frame(still.number), still.width).to_ppm())
   }
 }
 

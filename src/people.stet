@@ -39,11 +39,17 @@ fn stride(tick: F64) -> F64 {
   (progress * pi * 30.0).sin() * 0.42
 }
 
-// She reaches back for his hand, unless she has turned to face him.
-pub fn draw_her(edit canvas: Picture, tick: F64, has_turned: Bool) {
+// She reaches back for his hand, or covers her ear, or has turned to face him.
+pub table Pose | hand: Point {
+  walking      | point(-1.1, -2.2)
+  wincing      | point(-0.1, -3.95)
+  turned       | point(1.1, -2.2)
+}
+
+pub fn draw_her(edit canvas: Picture, tick: F64, pose: Pose) {
   head = her.head()
   canvas.fill(disc(head + point(-0.55, -0.42), 0.3), her.hair)
-  her.draw(edit canvas, stride(tick), point(if has_turned { 1.1 } else { -1.1 }, -2.2))
+  her.draw(edit canvas, stride(tick), pose.hand)
   flutter = point(-1.0, 0.95 + (tick * 0.3).sin() * 0.12)
   canvas.fill(
     stroke([head + point(0.32, 0.66), head + point(-0.35, 0.62), head + flutter], 0.28),
@@ -52,7 +58,7 @@ pub fn draw_her(edit canvas: Picture, tick: F64, has_turned: Bool) {
 
   // The hearing aid, and her smile.
   canvas.fill(stroke(shapes.arc(head + point(-0.12, 0.08), 0.17, 2.0, 4.7), 0.11), 0x5f6aa6)
-  if has_turned {
+  if pose == :turned {
     canvas.fill(stroke(shapes.arc(head + point(0.36, 0.12), 0.2, 1.1, 2.7), 0.05), palette.ink)
   }
 }
@@ -61,8 +67,8 @@ pub fn draw_her(edit canvas: Picture, tick: F64, has_turned: Bool) {
 pub fn draw_him(edit canvas: Picture, tick: F64) {
   him.draw(edit canvas, -stride(tick), point(1.1, -2.05))
   brim = him.head() + point(0.0, -0.22)
-  canvas.fill(polygon(shapes.arc(brim, 0.6, pi, tau)), 0x2f3169)
-  canvas.fill(line(brim - point(0.55, 0.0), brim + point(0.85, 0.0), 0.13), 0x2f3169)
+  canvas.fill(polygon(shapes.arc(brim, 0.6, pi, tau)), 0x9aa3d6)
+  canvas.fill(line(brim - point(0.55, 0.0), brim + point(0.85, 0.0), 0.13), 0x9aa3d6)
   canvas.fill(disc(his_lips - point(0.12, 0.0), 0.12), him.skin)
   canvas.fill(disc(his_lips - point(0.12, 0.0), 0.06), palette.ink)
 }

@@ -55,6 +55,15 @@ pub fn Story.settled(self, sound: Sound, now: Time) -> F64 {
   (F64(now.since(lesson.time())) / F64(lesson_ticks)).clamp(0.0, 1.0)
 }
 
+// The notes of this walk that she has heard by now.
+pub fn Story.heard_so_far(self, now: Time) -> List<Heard> {
+  claim every note in result {
+    @heard.has(note) and note.week == now.week and note.arrival.tick <= now.tick
+  }
+
+  @heard.filter(note => note.week == now.week and note.arrival.tick <= now.tick)
+}
+
 // Whether she has heard the sound yet.
 pub fn Story.has_met(self, sound: Sound, now: Time) -> Bool {
   @heard.any(

@@ -56,8 +56,8 @@ pub fn his_place(tick: F64) -> Point { her_place(tick) - point(2.2, 0.15) }
 
 // `start` is how far along the route the bus is when a walk begins.
 pub table Bus | start: F64 {
-  first       | 59.0
-  second      | 160.0
+  first       | 32.0
+  second      | 150.0
 }
 
 // `ahead` is a distance along the route from the middle of the bus.
