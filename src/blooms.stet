@@ -93,12 +93,12 @@ fn Bloom.turn(self) -> Int {
 fn Bloom.size(self) -> F64 {
   margin = hearing.margin(@heard.week, @heard.sound(), @heard.arrival.way)
   clarity = 0.6 + 0.4 * min(F64(margin) / 30.0, 1.0)
-  opening = eased(min(@spent / 0.25, 1.0)) * eased(min((1.0 - @spent) / 0.4, 1.0))
+  opening = quickly(min(@spent / 0.25, 1.0)) * quickly(min((1.0 - @spent) / 0.4, 1.0))
   habit(@heard.sound()).size * clarity * opening * (1.0 - @tameness * 0.55)
 }
 
 // Goes from 0 to 1 as `amount` does, quickly at first.
-fn eased(amount: F64) -> F64 { 1.0 - (1.0 - amount) * (1.0 - amount) }
+fn quickly(amount: F64) -> F64 { 1.0 - (1.0 - amount) * (1.0 - amount) }
 
 // Retraces the note's wave front with a dot on each cell, so that it's seen to bend at corners.
 fn Bloom.ripple(self, edit canvas: Picture, wave: Spread) {
@@ -157,8 +157,9 @@ fn Bloom.scatter(self, edit canvas: Picture) {
     heading = -pi / 2.0 + (dice.float() - 0.5) * (1.9 + @wildness * (tau - 1.9))
     reach =
       style.reach * (0.45 + dice.float() * 0.55) * (1.0 + @wildness * 4.0) * (1.0 - @tameness * 0.6)
-    center =
-      @heard.arrival.note.source() + style.mouth + shapes.direction(heading) * reach * eased(@spent)
+    center = @heard.arrival.note.source()
+      + style.mouth
+      + shapes.direction(heading) * reach * quickly(@spent)
     size = @size() * (1.0 + @wildness * dice.float().powi(2) * swell)
       * min((pieces - F64(piece)) * 2.5, 1.0)
     spin = (dice.float() - 0.5) * (1.0 + @wildness * @age * 0.5) * (1.0 - @tameness)

@@ -1,6 +1,7 @@
 // Puts a frame together.
 import ./blooms
 import ./buses
+import ./doorways
 import ./houses
 import ./people
 import ./picture { Picture }
@@ -50,6 +51,12 @@ fn props(story: Story, now: Time) -> List<Prop> {
   }
 
   for sound in Sound.all {
+    if sound.doorway is some(house) {
+      // Shapes that are still on their way fly over everything.
+      foot = if story.settled(sound, now) < 1.0 { F64.infinity() } else { house.door().y + 0.05 }
+      standing.push(prop(foot, (edit part) => doorways.draw(edit part, story, sound, now)))
+    }
+
     for voice in 0..sound.voices() {
       // The cyclist rides to the left, and the neighbors face away from their doors.
       place = sound.source(voice, tick)

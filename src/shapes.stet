@@ -10,6 +10,12 @@ pub fn point(x: F64, y: F64) -> Point { vectors.vec2(x, y) }
 // The point at distance 1 from the origin. An angle of 0 is to the right, and angles go clockwise.
 pub fn direction(angle: F64) -> Point { point(angle.cos(), angle.sin()) }
 
+// Goes gently from 0 to 1 as `amount` does, and stays there beyond the ends.
+pub fn ease(amount: F64) -> F64 {
+  part = amount.clamp(0.0, 1.0)
+  part * part * (3.0 - 2.0 * part)
+}
+
 // Outlines that run the same way around merge, and one that runs the other way cuts a hole.
 pub data Shape { outlines: List<List<Point>> }
 

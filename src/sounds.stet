@@ -59,7 +59,7 @@ pub fn Sound.source(self, voice: Int, tick: F64) -> Point {
     (:sparrows, _) => walk.perches[voice]
     (:chain, _) => walk.bicycle_place(tick)
     (:paper_bag, _) => walk.bench
-    (_, some(house)) => house.door() + point(-3.0, 1.0)
+    (_, some(house)) => house.door() + point(-3.8, 1.0)
     (_, none) => walk.his_place(tick)
   }
 }

@@ -49,9 +49,14 @@ fn learn(heard: [Heard]) -> List<Heard> {
   lessons
 }
 
+// The note from which she learns a sound, if she ever does.
+pub fn Story.lesson(self, sound: Sound) -> Heard? {
+  @lessons.first_where(note => note.sound() == sound)
+}
+
 // How far a sound has settled on its doorway, from 0 to 1.
 pub fn Story.settled(self, sound: Sound, now: Time) -> F64 {
-  lesson = @lessons.first_where(note => note.sound() == sound) else return 0.0
+  lesson = @lesson(sound) else return 0.0
   (F64(now.since(lesson.time())) / F64(lesson_ticks)).clamp(0.0, 1.0)
 }
 
