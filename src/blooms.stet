@@ -4,6 +4,7 @@ import random
 import ./hearing { Heard }
 import ./motifs
 import ./palette
+import ./people
 import ./picture { Picture }
 import ./shapes { Point, disc, point }
 import ./sounds { Sound }
@@ -28,7 +29,7 @@ table habit(sound: Sound) -> Habit {
   :scissors     => Habit { size: 0.58, pieces: 3, reach: 6.0, life: 14.0, mouth: point(-1.5, -3.4) }
   :watering_can => Habit { size: 0.5, pieces: 3, reach: 6.0, life: 16.0, mouth: point(-2.0, -2.0) }
   :paper_bag    => Habit { size: 0.36, pieces: 12, reach: 7.0, life: 20.0, mouth: point(-1.0, -2.2) }
-  :whistle      => Habit { size: 0.12, pieces: 1, reach: 0.0, life: 60.0, mouth: point(0.0, 0.0) }
+  :whistle      => Habit { size: 0.11, pieces: 1, reach: 0.0, life: 60.0, mouth: people.his_lips }
 }
 
 // One note at one moment. `spent` goes from 0 to 1 over its life. `wildness` is her strain, and
@@ -65,7 +66,7 @@ pub fn draw(story: Story, now: Time) -> Layers {
     match note.sound {
       :buses => bloom.roll(edit layers.discs)
       :chain => bloom.zigzag(edit layers.front)
-      :whistle => {}
+      :whistle => bloom.thread(edit layers.front, now)
       else => bloom.scatter(edit layers.front)
     }
   }
@@ -143,6 +144,33 @@ fn Bloom.zigzag(self, edit canvas: Picture) {
     along => start + tooth * along + point(0.0, -(along * tau).sin() * height)
   )
   canvas.fill(shapes.stroke(corners, @size() * (0.3 + @wildness * 0.2)), motifs.color(:chain, 0))
+}
+
+// The control points of a curve from his lips that arches over her, and curls back to her side.
+const thread_curve = [
+  point(0.1, 0.0),
+  point(1.9, -0.3),
+  point(-0.6, -3.0),
+  point(2.6, -3.8),
+  point(5.9, -2.0),
+  point(4.8, 2.4),
+  point(2.4, 1.2),
+]
+
+// Each note is a dot that travels along the thread. The thread rises and falls with his tune.
+fn Bloom.thread(self, edit canvas: Picture, now: Time) {
+  var curve = thread_curve
+  for last in reverse 1..curve.size {
+    for i in 0..last { curve[i] = curve[i].mix(curve[i + 1], @spent) }
+  }
+
+  sung_at = @heard.arrival.note.tick
+  pitch = F64([-4, -2, 0, 2, 4].sum(nearby => sounds.whistled_at(sung_at + nearby))) / 5.0
+  lift = point(0.0, (5.0 - pitch) * 0.09 * shapes.ease(@spent * 4.0))
+  center = walk.his_place(F64(now.tick)) + habit(:whistle).mouth + curve[0] + lift
+  radius =
+    habit(:whistle).size * min(0.6 + @spent * 3.0, 1.0) * quickly(min((1.0 - @spent) * 4.0, 1.0))
+  canvas.fill(disc(center, radius), motifs.color(:whistle, 0))
 }
 
 // Shapes fan upward. Under strain there are more, and they're larger and fly far in all directions.

@@ -1,8 +1,10 @@
 // Puts a frame together.
 import ./blooms
 import ./buses
+import ./camera { View }
 import ./doorways
 import ./houses
+import ./palette
 import ./people
 import ./picture { Picture }
 import ./raster { Image }
@@ -14,6 +16,8 @@ import ./street { House }
 import ./walk { Bus, Time }
 
 pub type Width = Int where 16 <= it <= 16384, "a width is from 16 to 16384 pixels"
+
+const fade_ticks = 7.0
 
 // Something that stands on the ground. The larger `foot` is, the nearer it stands.
 data Prop { foot: F64, drawing: Picture }
@@ -90,7 +94,28 @@ fn scene(story: Story, now: Time) -> Picture {
   canvas
 }
 
+// How dark the frame is. The light dips between one walk and the next.
+fn darkness(now: Time) -> F64 {
+  fading_in = if now.week > 1 { 1.0 - F64(now.tick + 1) / fade_ticks } else { 0.0 }
+  fading_out = if now.week < walk.weeks {
+    1.0 - F64(walk.ticks - now.tick) / fade_ticks
+  } else {
+    0.0
+  }
+
+  shapes.ease(max(fading_in, fading_out))
+}
+
+fn compose(story: Story, now: Time) -> Picture {
+  view = View.at(now, story.strain(now))
+  var canvas = Picture {}
+  canvas.overlay(scene(story, now), place => view.project(place))
+  everything = shapes.box(0.0, 0.0, F64(street.columns), F64(street.rows))
+  if darkness(now) > 0.0 { canvas.fill(everything, palette.ink, darkness(now)) }
+  canvas
+}
+
 pub fn frame(story: Story, now: Time, width: Width) -> Image {
   height = width * street.rows / street.columns
-  raster.paint(scene(story, now), width, height, F64(width) / F64(street.columns))
+  raster.paint(compose(story, now), width, height, F64(width) / F64(street.columns))
 }

@@ -118,6 +118,6 @@ fn draw_bread_window(edit canvas: Picture, sill: Point) {
   for stripe in 0..5 {
     top = sill + point(F64(stripe - 2) * 0.66, -3.9)
     scallop = arch(point(0.0, 0.0), 0.66, 1.4).placed(top, 1.0, pi)
-    canvas.fill(scallop, if stripe % 2 == 0 { palette.paper } else { 0xcf7f8c })
+    canvas.fill(scallop, if stripe % 2 == 0 { 0x7a4a78 } else { 0xc27f8e })
   }
 }

@@ -29,7 +29,7 @@ pub fn box(left: F64, top: F64, width: F64, height: F64) -> Shape {
 
 // Points along a circle, from one angle to another. A larger circle gets more of them.
 pub fn arc(center: Point, radius: F64, from: F64, to: F64) -> List<Point> {
-  steps = ((to - from).abs() * (2.5 + radius * 1.5)).to_int_clamped(2, 120)
+  steps = ((to - from).abs() * (3.0 + radius * 3.0)).to_int_clamped(2, 120)
   List.filled_by(
     steps + 1,
     i => center + direction(from + (to - from) * F64(i) / F64(steps)) * radius,

@@ -41,6 +41,13 @@ pub fn Sound.is_made_at(self, tick: Int) -> Bool { @rhythm[tick.floor_mod(@rhyth
 // Every sound is being made from the first frame.
 claim every sound: Sound { sound.is_made_at(0) }
 
+// His tune, in semitones above its keynote. Each of these lasts for four ticks.
+const tune = [
+  0, 4, 7, 7, 9, 7, 4, 4, 2, 4, 7, 4, 2, 2, 2, 2, 0, 4, 7, 9, 12, 12, 9, 7, 4, 7, 2, 2, 0, 0,
+]
+
+pub fn whistled_at(tick: Int) -> Int { tune[tick.floor_div(4).floor_mod(tune.size)] }
+
 // How many places the sound comes from.
 pub fn Sound.voices(self) -> Int {
   match self {
