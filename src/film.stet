@@ -2,6 +2,7 @@
 import ./blooms
 import ./buses
 import ./camera { View }
+import ./caption
 import ./doorways
 import ./houses
 import ./palette
@@ -112,6 +113,7 @@ fn compose(story: Story, now: Time) -> Picture {
   canvas.overlay(scene(story, now), place => view.project(place))
   everything = shapes.box(0.0, 0.0, F64(street.columns), F64(street.rows))
   if darkness(now) > 0.0 { canvas.fill(everything, palette.ink, darkness(now)) }
+  caption.draw(edit canvas, story, now)
   canvas
 }
 

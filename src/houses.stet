@@ -1,5 +1,6 @@
 // The fronts of the houses.
 import math { pi, tau }
+import ./lettering
 import ./palette
 import ./picture { Color, Picture }
 import ./shapes { Point, arch, box, disc, line, oval, point, polygon }
@@ -55,6 +56,7 @@ pub fn draw(edit canvas: Picture, house: House) {
   canvas.fill(arch(door, door_width, door_height), picture.mix(style.wall, palette.ink, 0.72))
   canvas.fill(disc(door + point(0.6, -1.8), 0.13), palette.lamplight)
   if house == :bakery {
+    canvas.fill(lettering.write("Bakery", eaves + point(-3.6, -1.75), 1.2), palette.lamplight)
     for side in [-1.0, 1.0] {
       draw_bread_window(edit canvas, door + point(side * 5.0, -1.2))
     }
