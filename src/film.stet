@@ -14,6 +14,7 @@ import ./shapes { Point, point }
 import ./sounds { Sound }
 import ./story { Story }
 import ./street { House }
+import ./surprises { Surprise }
 import ./walk { Bus, Time }
 
 pub type Width = Int where 16 <= it <= 16384, "a width is from 16 to 16384 pixels"
@@ -69,6 +70,9 @@ fn props(story: Story, now: Time) -> List<Prop> {
       standing.push(figure(place, -1.0, (edit part) => people.draw_maker(edit part, sound, beat)))
     }
   }
+
+  surprise = Surprise.of(now)
+  standing.push(prop(surprise.foot, (edit part) => surprise.draw(edit part, now)))
 
   pose = her_pose(story, now)
   facing = if pose == :turned { -1.0 } else { 1.0 }
