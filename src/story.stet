@@ -10,7 +10,7 @@ const first_week_of_learning = 5
 const lesson_ticks = 30
 
 // The number of unfamiliar sounds that she can take with ease, and the number that's far too much.
-const comfortable = 5
+const comfortable = 6
 const overwhelming = 11
 
 // `heard` is in order, and `lessons` has the note from which she learned each sound.
