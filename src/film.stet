@@ -1,4 +1,5 @@
 // Puts a frame together.
+import parallel
 import ./blooms
 import ./buses
 import ./camera { View }
@@ -15,9 +16,9 @@ import ./sounds { Sound }
 import ./story { Story }
 import ./street { House }
 import ./surprises { Surprise }
-import ./walk { Bus, Time }
+import ./walk { Bus, Frame, Time }
 
-pub type Width = Int where 16 <= it <= 16384, "a width is from 16 to 16384 pixels"
+pub type Width = Int where 16 <= it <= 7680, "a width is from 16 to 7680 pixels"
 
 const fade_ticks = 7.0
 
@@ -124,4 +125,13 @@ fn compose(story: Story, now: Time) -> Picture {
 pub fn frame(story: Story, now: Time, width: Width) -> Image {
   height = width * street.rows / street.columns
   raster.paint(compose(story, now), width, height, F64(width) / F64(street.columns))
+}
+
+// A moment from each week, and the last frame.
+const highlights: List<Frame> = [40, 400, 600, 870, 1098, 1370, 1545, 1679]
+
+// The whole story on one page, two frames to a row.
+pub fn sheet(story: Story, width: Width) -> Image {
+  panels = parallel.map(highlights, number => frame(story, Time.of_frame(number), width))
+  raster.tile(panels, 2, width / 48, palette.paper)
 }

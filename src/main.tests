@@ -33,3 +33,35 @@ test "the diary goes from the buses to the whistle" with scenarios {
     expect diary.ends_with("  New: whistle.\n")
   })
 }
+
+test "film saves the chosen frames, each as frame would paint it" with scenarios {
+  with_tool(() => {
+    expect run_command("film out/walk --week 4 --every 100 --width 64") == CommandResult {}
+    for number in ["0720", "0820", "0920"] { expect is_ppm("out/walk/{number}.ppm", 64, 36) }
+    expect read_file_bytes("out/walk/0721.ppm") is none
+    expect run_command("frame 820 --width 64 -o a.ppm") == CommandResult {}
+    expect read_file_bytes("a.ppm") == read_file_bytes("out/walk/0820.ppm")
+  })
+}
+
+test "sheet saves eight frames on one page" with scenarios {
+  with_tool(() => {
+    expect run_command("sheet --width 96 -o a.ppm") == CommandResult {}
+    expect is_ppm("a.ppm", 2 * 96 + 3 * 2, 4 * 54 + 5 * 2)
+  })
+}
+
+test "a number that's out of range is refused" with scenarios {
+  arguments = each(
+    "frame 1680",
+    "frame -1",
+    "frame 0 --width 15",
+    "sheet --width 7681",
+    "film a --week 8",
+    "film a --every 0",
+  )
+  with_tool(() => {
+    result = run_command(arguments)
+    expect result.exit_code == 2 and result.stdout == "" and result.stderr.starts_with("street")
+  })
+}

@@ -1,5 +1,5 @@
 // Turns a picture into pixels, with smooth edges.
-import ./picture { Mark, Picture }
+import ./picture { Color, Mark, Picture }
 import ./shapes { Point }
 
 // Each row of pixels is sampled along this many lines.
@@ -20,6 +20,26 @@ pub fn paint(drawing: Picture, width: Int, height: Int, scale: F64) -> Image {
 
   for mark in drawing.marks { painter.fill(mark) }
   painter.image
+}
+
+// Lays out images of one size in rows of `across`, with a gap around each.
+pub fn tile(images: [Image], across: Int, gap: Int, background: Color) -> Image {
+  require not images.is_empty()
+
+  (step_x, step_y) = (images[0].width + gap, images[0].height + gap)
+  (width, height) = (gap + across * step_x, gap + images.size.ceil_div(across) * step_y)
+  paper = picture.channels(background)
+  var pixels = List.filled_by(width * height * 3, at => paper[at % 3])
+  for i, image in images {
+    corner = (gap + i / across * step_y) * width + gap + i % across * step_x
+    for y in 0..image.height {
+      for byte in 0..image.width * 3 {
+        pixels[(corner + y * width) * 3 + byte] = image.pixels[y * image.width * 3 + byte]
+      }
+    }
+  }
+
+  Image { width, height, pixels }
 }
 
 // `changes` says how much more of each pixel a shape covers than of the pixel to its left. It's all

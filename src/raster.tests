@@ -48,3 +48,10 @@ test "a shape leaves nothing behind for the next one" (x: i8, y: i8, radius: u8)
   drawing.fill(box(0.0, 0.0, 40.0, 40.0), 0x102030)
   expect paint(drawing, 40, 40, 1.0).pixels.chunks(3).all(pixel => pixel == [0x10, 0x20, 0x30])
 }
+
+test "tiles go across and then down, with a gap around each" {
+  dots = [1, 2, 3].map(level => Image { width: 1, height: 1, pixels: List.filled(3, u8(level)) })
+  page = tile(dots, 2, 1, 0x090909)
+  expect (page.width, page.height) == (5, 5)
+  expect page.pixels.chunks(3).map(pixel => "{pixel[0]}").join("") == "9999991929999999399999999"
+}

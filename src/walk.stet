@@ -10,13 +10,31 @@ pub const weeks = 7
 // The street has been awake for this many ticks when a walk begins.
 pub const lead_in = 60
 
-pub type Week = Int where 1 <= it <= weeks
+pub type Week = Int where 1 <= it <= weeks, "the weeks are numbered from 1 to 7"
 pub type Frame = Int where 0 <= it < weeks * ticks, "the frames are numbered from 0 to 1679"
 
 // A moment in the film. The tick is negative during the lead-in.
 pub data Time { week: Week, tick: Int }
 
 pub fn Time.of_frame(frame: Frame) -> Time { Time { week: frame / ticks + 1, tick: frame % ticks } }
+
+// Every `step`th frame of one week, or of the whole film.
+pub fn frames(week: Week?, step: Int) -> List<Frame> {
+  require step >= 1
+
+  (first, count) = if week is some(chosen) {
+    ((chosen - 1) * ticks, ticks)
+  } else {
+    (0, weeks * ticks)
+  }
+
+  var numbers = List<Frame>()
+  for offset in 0..count {
+    if offset % step == 0 { numbers.push(first + offset) }
+  }
+
+  numbers
+}
 
 // The number of frames from an earlier moment to this one.
 pub fn Time.since(self, earlier: Time) -> Int {

@@ -2,5 +2,16 @@
 # Runs the built program, $PROGRAM, in an empty folder.
 set -eu
 
-"$PROGRAM" frame 0 > frame.ppm
-[ "$(head -n 2 frame.ppm | tr '\n' ' ')" = "P6 960 540 " ]
+# The whole film, at a small size. Each frame has 13 bytes of header and 96 by 54 pixels.
+"$PROGRAM" film frames --width 96
+[ "$(ls frames | wc -l)" -eq 1680 ]
+[ "$(cat frames/*.ppm | wc -c)" -eq $((1680 * (13 + 96 * 54 * 3))) ]
+
+# Another run prints the same frames.
+"$PROGRAM" film - --width 96 --every 100 > printed
+cat frames/??00.ppm | cmp - printed
+
+# The busiest frame, at the largest size.
+"$PROGRAM" frame 870 --width 7680 > large.ppm
+[ "$(head -n 2 large.ppm | tr '\n' ' ')" = "P6 7680 4320 " ]
+[ "$(wc -c < large.ppm)" -eq $((17 + 7680 * 4320 * 3)) ]
