@@ -13,6 +13,9 @@ const lesson_ticks = 30
 const comfortable = 6
 const overwhelming = 11
 
+// A new sound takes this long to weigh on her fully, so that the picture doesn't jump.
+const ticks_to_build = 18.0
+
 // `heard` is in order, and `lessons` has the note from which she learned each sound.
 pub type Story {
   pub readonly street: Soundscape,
@@ -69,17 +72,25 @@ pub fn Story.heard_so_far(self, now: Time) -> List<Heard> {
   @heard.filter(note => note.week == now.week and note.arrival.tick <= now.tick)
 }
 
-// Whether she has heard the sound yet.
-pub fn Story.has_met(self, sound: Sound, now: Time) -> Bool {
-  @heard.any(
+// The first note of a sound that she heard, if she has heard it yet.
+fn Story.meeting(self, sound: Sound, now: Time) -> Heard? {
+  @heard.first_where(
     note => note.sound() == sound and (note.week, note.arrival.tick) <= (now.week, now.tick)
   )
 }
 
-// How much too much it is, from 0 to 1. It grows with the sounds that she has met and not learned.
+pub fn Story.has_met(self, sound: Sound, now: Time) -> Bool { @meeting(sound, now) is not none }
+
+// How much a sound weighs on her, from 0 to 1. It builds when she meets it, and goes as she learns
+// it.
+fn Story.burden(self, sound: Sound, now: Time) -> F64 {
+  first = @meeting(sound, now) else return 0.0
+  min(F64(now.since(first.time())) / ticks_to_build, 1.0) * (1.0 - @settled(sound, now))
+}
+
+// How much too much it is, from 0 to 1.
 pub fn Story.strain(self, now: Time) -> F64 {
-  unfamiliar =
-    Sound.all.filter(sound => @has_met(sound, now)).sum(sound => 1.0 - @settled(sound, now))
+  unfamiliar = Sound.all.sum(sound => @burden(sound, now))
   ((unfamiliar - F64(comfortable)) / F64(overwhelming - comfortable)).clamp(0.0, 1.0)
 }
 

@@ -32,3 +32,13 @@ test "sounds settle one at a time, after she has met them, and stay settled" {
 }
 
 expect learn([]).is_empty()
+
+test "her strain never jumps during a walk" {
+  story = Story.tell()
+  for week in 1..=walk.weeks {
+    for tick in 1..walk.ticks {
+      expect story.strain(Time { week, tick })
+        .is_near(story.strain(Time { week, tick: tick - 1 }), 0.04)
+    }
+  }
+}
