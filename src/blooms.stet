@@ -92,10 +92,8 @@ fn Bloom.turn(self) -> Int {
 
 // A shape opens, holds and closes. It's larger the more clearly she hears it.
 fn Bloom.size(self) -> F64 {
-  margin = hearing.margin(@heard.week, @heard.sound(), @heard.arrival.way)
-  clarity = 0.6 + 0.4 * min(F64(margin) / 30.0, 1.0)
   opening = quickly(min(@spent / 0.25, 1.0)) * quickly(min((1.0 - @spent) / 0.4, 1.0))
-  habit(@heard.sound()).size * clarity * opening * (1.0 - @tameness * 0.55)
+  habit(@heard.sound()).size * @heard.clarity() * opening * (1.0 - @tameness * 0.55)
 }
 
 // Goes from 0 to 1 as `amount` does, quickly at first.

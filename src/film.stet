@@ -20,7 +20,7 @@ import ./walk { Bus, Frame, Time }
 
 pub type Width = Int where 16 <= it <= 7680, "a width is from 16 to 7680 pixels"
 
-const fade_ticks = 7.0
+pub const fade_ticks = 7.0
 
 // Something that stands on the ground. The larger `foot` is, the nearer it stands.
 data Prop { foot: F64, drawing: Picture }

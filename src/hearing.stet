@@ -25,7 +25,7 @@ fn threshold(week: Week, pitch: Pitch) -> Decibels {
 }
 
 // How many decibels louder a sound is than the quietest that she hears.
-pub fn margin(week: Week, sound: Sound, way: Way) -> Int {
+fn margin(week: Week, sound: Sound, way: Way) -> Int {
   sound.level_after(way) - threshold(week, sound.pitch)
 }
 
@@ -55,6 +55,11 @@ pub data Heard { week: Week, arrival: Arrival }
 
 pub fn Heard.sound(self) -> Sound { @arrival.note.sound }
 pub fn Heard.time(self) -> Time { Time { week: @week, tick: @arrival.tick } }
+
+// How strongly a note comes through, from 0.6 if she can only just hear it to 1.
+pub fn Heard.clarity(self) -> F64 {
+  0.6 + 0.4 * min(F64(margin(@week, @sound(), @arrival.way)) / 30.0, 1.0)
+}
 
 pub fn listen(week: Week, arrivals: [Arrival]) -> List<Heard> {
   // She hears nothing that hasn't reached her or is too faint, and she misses nothing else.

@@ -2,6 +2,7 @@ import cli
 import io
 import parallel
 import ./film { Width }
+import ./soundtrack
 import ./story { Story }
 import ./walk { Frame, Time, Week }
 
@@ -10,6 +11,7 @@ type Command =
   | film(Reel)    // save the run of PPM frames, to be shown at 12 a second
   | frame(Still)  // save one frame as a PPM
   | sheet(Sheet)  // save eight frames that tell the story, as one PPM
+  | sound(Track)  // save what she hears as a WAV, in time with the frames
   | diary         // print what she hears and learns in each week
 
 type Step = Int where it >= 1, "must be at least 1"
@@ -32,10 +34,15 @@ data Sheet {
   out: cli.File?,      // where to save it, in place of standard output
 }
 
+data Track {
+  out: cli.File?,  // where to save it, in place of standard output
+}
+
 Command is cli.Cli
 Reel is cli.Cli { folder as "FOLDER", step as "--every N" }
 Still is cli.Cli { number as "NUMBER", out as "-o --out FILE" }
 Sheet is cli.Cli { out as "-o --out FILE" }
+Track is cli.Cli { out as "-o --out FILE" }
 
 // This many frames are painted side by side, and saved before any more are begun.
 const batch_size = 8
@@ -64,6 +71,7 @@ fn run(command: Command) {
     :frame(still) =>
       save(still.out, film.frame(story, Time.of_frame(still.number), still.width).to_ppm())
     :sheet(sheet) => save(sheet.out, film.sheet(story, sheet.width).to_ppm())
+    :sound(track) => save(track.out, soundtrack.to_wav(story))
     :diary => io.write_stdout(story.diary())
   }
 }

@@ -15,3 +15,9 @@ cat frames/??00.ppm | cmp - printed
 "$PROGRAM" frame 870 --width 7680 > large.ppm
 [ "$(head -n 2 large.ppm | tr '\n' ' ')" = "P6 7680 4320 " ]
 [ "$(wc -c < large.ppm)" -eq $((17 + 7680 * 4320 * 3)) ]
+
+# The soundtrack is a 16-bit mono WAV at 24,000 samples a second, and lasts the film's 140 seconds.
+"$PROGRAM" sound -o walk.wav
+[ "$(wc -c < walk.wav)" -eq $((44 + 140 * 24000 * 2)) ]
+header=52494646248a660057415645666d74201000000001000100c05d000080bb00000200100064617461008a6600
+[ "$(head -c 44 walk.wav | od -An -v -tx1 | tr -d ' \n')" = "$header" ]
