@@ -11,3 +11,16 @@
 4. At first she hears only buses, and no adjustment takes a sound away from her.
 5. It gets far too much before it gets tidy. She only learns a sound that she has heard, and then it stays on its own doorway.
 6. The whistle comes last, and nothing else in the film is yellow.
+
+## Other rules
+- The aid is adjusted before weeks 2, 3, 4 and 7. In weeks 5 and 6 only she changes.
+- The street has been going for five seconds when a walk begins, so its first frame already has blooms.
+- The dots on the ground retrace a low or middle note's wave front, slowed down, after she has heard it. They stop once she has learned the sound.
+- Her strain grows with the sounds that she has met and not yet learned. It makes unlearned sounds larger, wilder and louder.
+- From week 5 she learns whichever unfamiliar sound she hears next, and each takes two and a half seconds.
+- A learned sound still blooms at its source, but small. Its doorway keeps its pattern even when she can't hear it, and the pattern swells when she does.
+- Only houses block sound. Trees, buses and people don't.
+- Nothing is left to chance: a frame is the same on every run.
+- A width is from 16 to 7,680 pixels, and the height is 9/16 of it, rounded down.
+- `film` names each file by its frame's number, as in 0720.ppm. It makes the folder, replaces frames of the same name and leaves other files alone.
+- The exit code is 2 for a wrong command line, and 1 if something can't be saved.
