@@ -37,6 +37,13 @@ table habit(sound: Sound) -> Habit {
 data Bloom { heard: Heard, age: F64, spent: F64, wildness: F64, tameness: F64 }
 
 fn blooms_at(story: Story, now: Time) -> List<Bloom> {
+  // Nothing blooms unless it has reached her by now, and she can hear it this week.
+  claim every bloom in result {
+    story.street.arrivals.has(bloom.heard.arrival)
+      and bloom.heard.arrival.tick <= now.tick
+      and hearing.hears(now.week, bloom.heard.arrival.note.sound, bloom.heard.arrival.way)
+  }
+
   strain = story.strain(now)
   story.heard_so_far(now).filter_map(heard => {
     tameness = story.settled(heard.sound(), now)

@@ -22,8 +22,22 @@ pub type Story {
   pub readonly heard: List<Heard>,
   pub readonly lessons: List<Heard>,
 }
+  // Every walk draws on the same street. She hears nothing that hasn't reached her or is too faint.
+  claim every note in @heard {
+    @street.arrivals.has(note.arrival)
+      and hearing.hears(note.week, note.arrival.note.sound, note.arrival.way)
+  }
 
 pub fn Story.tell() -> Story {
+  // In no week does she miss a note that's loud enough.
+  claim every week in 1..=7 {
+    every arrival in result.street.arrivals {
+      if hearing.hears(week, arrival.note.sound, arrival.way) {
+        result.heard.has(Heard { week, arrival })
+      }
+    }
+  }
+
   street = Soundscape.simulate()
   var heard = List<Heard>()
   for week in 1..=walk.weeks { heard.append(hearing.listen(week, street.arrivals)) }
@@ -69,6 +83,10 @@ pub fn Story.heard_so_far(self, now: Time) -> List<Heard> {
     @heard.has(note) and note.week == now.week and note.arrival.tick <= now.tick
   }
 
+  claim every note in @heard {
+    if note.week == now.week and note.arrival.tick <= now.tick { result.has(note) }
+  }
+
   @heard.filter(note => note.week == now.week and note.arrival.tick <= now.tick)
 }
 
@@ -79,7 +97,19 @@ fn Story.meeting(self, sound: Sound, now: Time) -> Heard? {
   )
 }
 
-pub fn Story.has_met(self, sound: Sound, now: Time) -> Bool { @meeting(sound, now) is not none }
+pub fn Story.has_met(self, sound: Sound, now: Time) -> Bool {
+  // She has met a sound from the moment that she first hears a note of it.
+  claim result == any note in @heard {
+    note.arrival.note.sound == sound
+      and (note.week < now.week or (note.week == now.week and note.arrival.tick <= now.tick))
+  }
+
+  // The first week has only the buses, and the whistle comes last.
+  claim if result and now.week == 1 { sound == :buses }
+  claim if result and sound == :whistle { now.week == 7 }
+
+  @meeting(sound, now) is not none
+}
 
 // How much a sound weighs on her, from 0 to 1. It builds when she meets it, and goes as she learns
 // it.
