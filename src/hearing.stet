@@ -73,6 +73,13 @@ pub fn listen(week: Week, arrivals: [Arrival]) -> List<Heard> {
     if hears(week, arrival.note.sound, arrival.way) { result.has(Heard { week, arrival }) }
   }
 
+  // She hears them in the order that they arrive.
+  claim if sounds.is_in_order(arrivals) {
+    every i in 0..result.size {
+      every j in 0..i { result[j].arrival.tick <= result[i].arrival.tick }
+    }
+  }
+
   arrivals
     .filter(arrival => hears(week, arrival.note.sound, arrival.way))
     .map(arrival => Heard { week, arrival })

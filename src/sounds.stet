@@ -92,10 +92,20 @@ fn notes() -> List<Note> {
 // A note that has got to her ear, whether or not she can hear it.
 pub data Arrival { note: Note, tick: Int, way: Way }
 
+pub spec fn is_in_order(arrivals: [Arrival]) -> Bool {
+  every i in 0..arrivals.size {
+    every j in 0..i { arrivals[j].tick <= arrivals[i].tick }
+  }
+}
+
 const cells_per_tick = 8
 
 // Follows a note's wave front until it meets her. Returns none if the walk ends first.
 fn arrival_of(note: Note, wave: Spread) -> Arrival? {
+  claim if result is some(arrival) {
+    arrival.note == note and note.tick <= arrival.tick < walk.ticks
+  }
+
   for tick in note.tick..walk.ticks {
     way = wave.way_to(Cell.at(walk.her_place(F64(tick)))) else panic("she keeps to open ground")
     if way.length <= (tick - note.tick + 1) * cells_per_tick * 10 {
@@ -110,6 +120,10 @@ fn arrival_of(note: Note, wave: Spread) -> Arrival? {
 pub type Soundscape { pub readonly arrivals: List<Arrival>, spreads: Map<Cell, Spread> }
 
 pub fn Soundscape.simulate() -> Soundscape {
+  // No note gets to her before it's made, or after the walk. They're in the order that they arrive.
+  claim every arrival in result.arrivals { arrival.note.tick <= arrival.tick < walk.ticks }
+  claim is_in_order(result.arrivals)
+
   made = notes()
   sources = Set.of(made.map(note => Cell.at(note.source()))).keys()
   waves = parallel.map(sources, cell => Spread.from(cell))

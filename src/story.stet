@@ -1,7 +1,7 @@
 // The seven walks: what she hears on each, when it's too much, and when she learns each sound.
 import ./hearing { Heard }
 import ./sounds { Sound, Soundscape }
-import ./walk { Time, Week }
+import ./walk { Frame, Time, Week }
 
 // She has all the street's sounds for a week before she starts to pick them apart.
 const first_week_of_learning = 5
@@ -25,8 +25,13 @@ pub type Story {
   // Every walk draws on the same street. She hears nothing that hasn't reached her or is too faint.
   claim every note in @heard {
     @street.arrivals.has(note.arrival)
+      and note.arrival.tick < walk.ticks
       and hearing.hears(note.week, note.arrival.note.sound, note.arrival.way)
   }
+
+  // She only learns from a note that she has heard, never before the fifth week, and never the
+  // whistle.
+  claim every lesson in @lessons { @heard.has(lesson) and can_teach(lesson) }
 
 pub fn Story.tell() -> Story {
   // In no week does she miss a note that's loud enough.
@@ -38,18 +43,66 @@ pub fn Story.tell() -> Story {
     }
   }
 
+  // Her lessons are drawn from all that she hears, in the order that she hears it.
+  claim is_in_order(result.heard)
+  claim result.lessons == learn(result.heard)
+
   street = Soundscape.simulate()
   var heard = List<Heard>()
-  for week in 1..=walk.weeks { heard.append(hearing.listen(week, street.arrivals)) }
+  for week in 1..=walk.weeks {
+    invariant is_in_order(heard)
+    invariant every note in heard { note.week < week and note.arrival.tick < walk.ticks }
+
+    heard.append(hearing.listen(week, street.arrivals))
+  }
+
   Story { street, lessons: learn(heard), heard }
+}
+
+// The frame in which a note reaches her.
+spec fn frame_of(note: Heard) -> Int { (note.week - 1) * walk.ticks + note.arrival.tick }
+
+// A note of any sound but the whistle, in the fifth walk or a later one.
+spec fn can_teach(note: Heard) -> Bool {
+  note.week >= 5 and note.arrival.tick >= 0 and note.arrival.note.sound != :whistle
+}
+
+// The notes that can teach her come in the order of their frames.
+spec fn is_in_order(heard: [Heard]) -> Bool {
+  every i in 0..heard.size {
+    every j in 0..i {
+      if can_teach(heard[i]) and can_teach(heard[j]) { frame_of(heard[j]) <= frame_of(heard[i]) }
+    }
+  }
+}
+
+// The lesson had begun when the note came, and was either of its sound or still going on.
+spec fn accounts_for(lesson: Heard, note: Heard) -> Bool {
+  frame_of(lesson) <= frame_of(note)
+    and (lesson.arrival.note.sound == note.arrival.note.sound
+      or frame_of(note) < frame_of(lesson) + 30)
 }
 
 // Whenever her attention is free, she learns the next unfamiliar sound that she hears.
 fn learn(heard: [Heard]) -> List<Heard> {
   // She only learns from a note that she has heard, and she learns no sound twice.
-  claim every lesson in result { heard.has(lesson) }
+  claim every lesson in result { heard.has(lesson) and can_teach(lesson) }
   claim every i in 0..result.size {
-    every j in 0..i { result[i].sound() != result[j].sound() }
+    every j in 0..i { result[i].arrival.note.sound != result[j].arrival.note.sound }
+  }
+
+  // She learns one sound at a time, and each takes two and a half seconds.
+  claim every i in 0..result.size {
+    every j in 0..i { frame_of(result[i]) >= frame_of(result[j]) + 30 }
+  }
+
+  // She passes up a note only if she has already begun on its sound, or is busy with another.
+  claim if is_in_order(heard) {
+    every note in heard {
+      if can_teach(note) {
+        any lesson in result { accounts_for(lesson, note) }
+      }
+    }
   }
 
   var lessons = List<Heard>()
@@ -68,13 +121,42 @@ fn learn(heard: [Heard]) -> List<Heard> {
 
 // The note from which she learns a sound, if she ever does.
 pub fn Story.lesson(self, sound: Sound) -> Heard? {
+  claim (result is not none) == @lessons.any(note => note.arrival.note.sound == sound)
+  claim if result is some(note) { @lessons.has(note) and note.arrival.note.sound == sound }
+
   @lessons.first_where(note => note.sound() == sound)
 }
 
 // How far a sound has settled on its doorway, from 0 to 1.
 pub fn Story.settled(self, sound: Sound, now: Time) -> F64 {
+  // Nothing settles during the first four walks, and the whistle never does.
+  claim if sound == :whistle { result == 0.0 }
+  claim if now.week <= 4 and now.tick < walk.ticks { result == 0.0 }
+
+  // No sound begins to settle before she has met it.
+  claim if result != 0.0 and 0 <= now.tick < walk.ticks { @has_met(sound, now) }
+
+  // It has settled once its lesson is over, and not before.
+  spec frame = (now.week - 1) * walk.ticks + now.tick
+  claim (result == 1.0) == (@lesson(sound) is some(note) and frame >= frame_of(note) + 30)
+
   lesson = @lesson(sound) else return 0.0
-  (F64(now.since(lesson.time())) / F64(lesson_ticks)).clamp(0.0, 1.0)
+  elapsed = now.since(lesson.time())
+  if elapsed <= 0 { return 0.0 }
+  if elapsed >= lesson_ticks { 1.0 } else { F64(elapsed) / F64(lesson_ticks) }
+}
+
+pub proof fn a_settled_sound_stays_settled(
+  story: Story,
+  sound: Sound,
+  earlier: Frame,
+  later: Frame,
+) {
+  require earlier <= later
+
+  claim if story.settled(sound, Time.of_frame(earlier)) == 1.0 {
+    story.settled(sound, Time.of_frame(later)) == 1.0
+  }
 }
 
 // The notes of this walk that she has heard by now.

@@ -1,3 +1,6 @@
+import ./sounds { Arrival, Note }
+import ./spread { Way }
+
 test "it's calm, then far too much, and then calm again" {
   story = Story.tell()
   for tick in 0..walk.ticks {
@@ -32,6 +35,26 @@ test "sounds settle one at a time, after she has met them, and stay settled" {
 }
 
 expect learn([]).is_empty()
+
+fn heard_at(week: Week, tick: Int, sound: Sound) -> Heard {
+  note = Note { sound, voice: 0, tick }
+  Heard { week, arrival: Arrival { note, tick, way: Way { length: 0, detour: 0 } } }
+}
+
+test "she learns the first of two notes that tie, and a lesson runs on into the next walk" {
+  (dog, cello) = (heard_at(5, 230, :dog), heard_at(6, 20, :cello))
+  heard = [
+    heard_at(4, 239, :bell),
+    heard_at(5, -1, :bell),
+    heard_at(5, 0, :whistle),
+    dog,
+    heard_at(5, 230, :cups),
+    heard_at(6, 19, :cups),
+    heard_at(6, 20, :dog),
+    cello,
+  ]
+  expect learn(heard) == [dog, cello]
+}
 
 test "her strain never jumps during a walk" {
   story = Story.tell()
