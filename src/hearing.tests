@@ -1,4 +1,9 @@
 import ./sounds { Soundscape }
+import ./spread { Spread }
+import ./street { Cell }
+
+// These are listed here, so that a slip in a sound's pitch doesn't change what's expected of it.
+fn is_high(sound: Sound) -> Bool { sound is not :buses | :bell | :cello | :dog }
 
 fn sounds_heard(week: Week, arrivals: [Arrival]) -> Text {
   heard = listen(week, arrivals)
@@ -36,4 +41,31 @@ test "in the first week she hears every note of the buses, even from around a co
 test "in the last week she hears every note that he whistles" {
   arrivals = Soundscape.simulate().arrivals
   expect listen(7, arrivals).count(heard => heard.sound() == :whistle) == 150
+}
+
+test "a terrace stops every high sound, and no low or middle one" {
+  sound = each(Sound.all)
+  for (column, is_behind_terrace) in [(14, true), (34, true), (50, false), (69, true), (81, true)] {
+    wave = Spread.from(Cell { column, row: 24 })
+    way = wave.way_to(Cell { column, row: 35 }) else panic("there's no way")
+    expect hears(7, sound, way) == not (is_behind_terrace and is_high(sound))
+  }
+}
+
+// The string is pulled tight around the houses, and knows nothing of the cells or of `Way`.
+test "on the real walk she hears a high note that's in sight, and none from around a house" {
+  var lost = Set<Sound>()
+  for arrival in Soundscape.simulate().arrivals {
+    sound = arrival.note.sound
+    if not is_high(sound) { continue }
+    (from, to) = sounds.ends_of(arrival)
+    if not spread.is_blocked(from, to) { expect hears(7, sound, arrival.way) }
+    if spread.string_length(from, to) - (to - from).length() > 1.2 {
+      for week in 1..=walk.weeks { expect not hears(week, sound, arrival.way) }
+      lost.add(sound)
+    }
+  }
+
+  // The other high sounds are never that far around a house from her.
+  expect lost == Set.of([Sound.hammer, :sparrows, :cups, :scissors])
 }

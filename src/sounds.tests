@@ -1,3 +1,8 @@
+// The middles of the cells that a note starts from and reaches her in.
+pub fn ends_of(arrival: Arrival) -> (Point, Point) {
+  (Cell.at(arrival.note.source()).center(), Cell.at(walk.her_place(F64(arrival.tick))).center())
+}
+
 test "every sound has a note in the first frame, and keeps going to the last" {
   sound = each(Sound.all)
   made = notes().filter(note => note.sound == sound)
@@ -22,4 +27,13 @@ test "every note gets to her, after the time that its way takes" {
 test "no two sounds share a doorway" {
   house = each(House.all)
   expect Sound.all.count(sound => sound.doorway == house) <= 1
+}
+
+test "each note's way is a tight string from where it's made to where she is" {
+  for arrival in Soundscape.simulate().arrivals {
+    (from, to) = ends_of(arrival)
+    length = F64(arrival.way.length) / 10.0
+    expect -0.3 <= length - spread.string_length(from, to) <= 2.0
+    expect (F64(arrival.way.detour) / 10.0).is_near(length - (to - from).length(), 0.11)
+  }
 }

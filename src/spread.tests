@@ -32,7 +32,7 @@ test "sound fills every open cell, and enters no house" (column: Column, row: Ro
 // The model uses no cells. It pulls a string tight around the corners of the two lower terraces.
 const terraces = [(11.0, 38.0), (66.0, 85.0)]
 
-fn is_blocked(a: Point, b: Point) -> Bool {
+pub fn is_blocked(a: Point, b: Point) -> Bool {
   for step in 0..400 {
     p = a.mix(b, F64(step) / 400.0)
     if 25.001 < p.y < 34.999
@@ -44,7 +44,7 @@ fn is_blocked(a: Point, b: Point) -> Bool {
   false
 }
 
-fn string_length(from: Point, to: Point) -> F64 {
+pub fn string_length(from: Point, to: Point) -> F64 {
   var pins: List<Point> = [from]
   for (left, right) in terraces {
     pins.extend([point(left, 25.0), point(right, 25.0), point(left, 35.0), point(right, 35.0)])
