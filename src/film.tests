@@ -1,3 +1,7 @@
+import ./picture { Mark }
+import ./story { hearing_only }
+import ./walk { Week }
+
 test "the street covers the whole frame" {
   image = frame(Story.tell(), Time { week: each(1, 7), tick: 0 }, 96)
   expect (image.width, image.height) == (96, 54)
@@ -45,4 +49,75 @@ test "in the last week the only yellow is a thread of tiny dots beside her" {
 test "the thread can be seen in the last frame" {
   image = frame(Story.tell(), Time.of_frame(1679), 480)
   expect image.pixels.chunks(3).filter(pixel => is_yellow(pixel)).size > 200
+}
+
+// Where a drawing's marks lie in a picture, if they're all there and in order.
+fn find_drawing(marks: [Mark], drawing: [Mark]) -> Int? {
+  for at in 0..=marks.size - drawing.size {
+    if marks[at..at + drawing.size] == drawing { return at }
+  }
+
+  none
+}
+
+// The layers of a frame that come from her hearing.
+fn heard_layers(story: Story, now: Time) -> List<Picture> {
+  sound = blooms.draw(story, now)
+  patterns =
+    Sound.all.map(one => prop(0.0, (edit part) => doorways.draw(edit part, story, one, now)))
+  patterns.map(pattern => pattern.drawing) + [sound.ripples, sound.discs, sound.front]
+}
+
+test "every scene is the street that she'd see if she heard nothing, and all that she hears" {
+  week: Week = each(1..=7)
+  story = Story.tell()
+  deaf = hearing_only(story, _ => false)
+  for tick in 0..walk.ticks {
+    now = Time { week, tick }
+    var left = scene(story, now).marks
+    for layer in heard_layers(story, now) {
+      at = find_drawing(left, layer.marks) else panic("a layer is missing at tick {tick}")
+      left.remove_range(at, at + layer.marks.size)
+    }
+
+    silent = scene(deaf, now).marks
+    expect left.size == silent.size
+
+    // When it's too much, her arm and her hand go up to her ear.
+    var changed = List<Mark>()
+    for i, mark in left {
+      if mark != silent[i] { changed.push(mark) }
+    }
+
+    expect changed.size == if story.strain(now) > 0.9 { 2 } else { 0 }
+    her = walk.her_place(F64(tick))
+    expect changed.all(mark => (mark.shape.outlines[0][0] - her).length() < 4.5)
+  }
+}
+
+test "whoever makes a sound is at its source in every walk, from the first frame" {
+  story = Story.tell()
+  for week in 1..=walk.weeks {
+    for tick in [0, 1, 119, 239] {
+      marks = scene(story, Time { week, tick }).marks
+      for sound in Sound.all {
+        for voice in 0..sound.voices() {
+          maker = maker_of(sound, voice, tick).drawing.marks
+          expect maker.size >= 5
+          expect find_drawing(marks, maker) is not none
+        }
+      }
+    }
+  }
+}
+
+// It isn't told the week, so whoever it draws is doing the same thing on every walk.
+fn maker_of(sound: Sound, voice: Int, tick: Int) -> Prop {
+  place = sound.source(voice, F64(tick))
+  beat = tick - sound.delay(voice)
+  match sound {
+    :buses => prop(0.0, (edit part) => buses.draw(edit part, Bus.all[voice], F64(tick)))
+    :whistle => figure(place, 1.0, (edit part) => people.draw_him(edit part, F64(tick)))
+    else => figure(place, -1.0, (edit part) => people.draw_maker(edit part, sound, beat))
+  }
 }

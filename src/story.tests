@@ -1,6 +1,12 @@
 import ./sounds { Arrival, Note }
 import ./spread { Way }
 
+// The same street, as if she had heard only some of what she does.
+pub fn hearing_only(story: Story, keep: fn(Heard) -> Bool) -> Story {
+  heard = story.heard.filter(note => keep(note))
+  Story { street: story.street, lessons: learn(heard), heard }
+}
+
 test "it's calm, then far too much, and then calm again" {
   story = Story.tell()
   for tick in 0..walk.ticks {
