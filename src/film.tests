@@ -24,20 +24,40 @@ fn is_yellow(pixel: [u8]) -> Bool {
   min(red, green) - blue > 90 and (red - green).abs() < 50
 }
 
-test "nothing is yellow before the last week" {
+// Painting only mixes colors, and a mix is no greener beside its blue than its greenest part. So
+// colors that pass this can't make a yellow where their edges meet, at any width.
+fn can_mix_to_yellow(mark: Mark) -> Bool {
+  [_, green, blue] = picture.channels(mark.color)
+  Int(green) - Int(blue) > 80
+}
+
+test "no frame before the last week has a color that's yellow, or can mix to it" {
+  week: Week = each(1..=6)
   story = Story.tell()
-  for number in 0..6 * walk.ticks by 13 {
-    marks = compose(story, Time.of_frame(number)).marks
-    expect not marks.any(mark => is_yellow(picture.channels(mark.color)))
+  for tick in 0..walk.ticks {
+    expect not compose(story, Time { week, tick }).marks.any(mark => can_mix_to_yellow(mark))
+  }
+}
+
+// The edge of an orange shape once made a mustard pixel on a mint one, in frame 827.
+test "no pixel is yellow in the crowded fourth week" {
+  story = Story.tell()
+  for tick in 0..walk.ticks {
+    image = frame(story, Time { week: 4, tick }, 96)
+    expect not image.pixels.chunks(3).any(pixel => is_yellow(pixel))
   }
 }
 
 test "in the last week the only yellow is a thread of tiny dots beside her" {
   story = Story.tell()
-  for tick in 0..walk.ticks by 13 {
-    dots = scene(story, Time { week: 7, tick }).marks
-      .filter(mark => is_yellow(picture.channels(mark.color)))
-    expect dots.size >= 25
+  for tick in 0..walk.ticks {
+    dots = scene(story, Time { week: 7, tick }).marks.filter(mark => can_mix_to_yellow(mark))
+    expect dots.size >= 25 and dots.all(dot => is_yellow(picture.channels(dot.color)))
+
+    // The finished frame adds just the whistle's dot in the caption.
+    finished = compose(story, Time { week: 7, tick })
+    expect finished.marks.count(mark => can_mix_to_yellow(mark)) == dots.size + 1
+
     her_ear = walk.her_place(F64(tick)) - point(0.0, 4.0)
     for dot in dots {
       outline = dot.shape.outlines[0]

@@ -39,6 +39,9 @@ pub fn color(sound: Sound, turn: Int) -> Color {
   // Yellow is the whistle's alone.
   claim (result == palette.yellow) == (sound == :whistle)
 
+  // No other sound's color comes near it. A yellow has far more green than blue.
+  claim if sound != :whistle { Int(result) / 256 % 256 - Int(result) % 256 <= 80 }
+
   (first, second, third) = match sound {
     :buses => (palette.coral, palette.rose, palette.blue)
     :bell => (palette.white, palette.rose, palette.white)

@@ -14,7 +14,7 @@ pub const blossom: Color = 0xdcaec6
 pub const coral: Color = 0xff6b57
 pub const rose: Color = 0xff9fb2
 pub const magenta: Color = 0xff3d94
-pub const orange: Color = 0xff8a2b
+pub const orange: Color = 0xff8030  // With more green, its edge on a mint shape would be yellow.
 pub const red: Color = 0xf5304a
 pub const violet: Color = 0xb57bff
 pub const blue: Color = 0x4d9bff
