@@ -141,3 +141,22 @@ fn maker_of(sound: Sound, voice: Int, tick: Int) -> Prop {
     else => figure(place, -1.0, (edit part) => people.draw_maker(edit part, sound, beat))
   }
 }
+
+test "a frame is the whole scene through the camera, and then the fade and the caption" {
+  week: Week = each(1..=7)
+  story = Story.tell()
+  for tick in 0..walk.ticks {
+    now = Time { week, tick }
+    view = View.at(now, story.strain(now))
+    var expected = Picture {}
+    expected.overlay(scene(story, now), place => view.project(place))
+    marks = compose(story, now).marks
+
+    // The light dips only for the half second on each side of the change from one walk to the next.
+    is_dim = (week > 1 and tick < 6) or (week < 7 and tick >= walk.ticks - 6)
+    if is_dim { expected.marks.push(marks[expected.marks.size]) }
+    caption.draw(edit expected, story, now)
+    is_whole = marks == expected.marks
+    expect is_whole
+  }
+}
