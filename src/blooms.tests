@@ -1,3 +1,8 @@
+import ./motifs { figure_of, middle, span }
+import ./picture { Mark }
+import ./story { hearing_only }
+import ./walk { Week }
+
 test "only a note that she has heard blooms, and it opens on the tick that it reaches her" {
   story = Story.tell()
   for frame in 0..walk.weeks * walk.ticks {
@@ -44,4 +49,121 @@ test "the fourth week has far more in the air than the second or the sixth" {
   story = Story.tell()
   counts = [2, 4, 6].map(week => draw(story, Time { week, tick: 150 }).front.marks.size)
   expect counts[1] > 500 and counts[1] > 5 * max(counts[0], counts[2])
+}
+
+// The shapes of one sound, without its ripples.
+fn marks_of(story: Story, sound: Sound, now: Time) -> List<Mark> {
+  layers = draw(hearing_only(story, heard => heard.sound() == sound), now)
+  layers.discs.marks + layers.front.marks
+}
+
+test "a sound that scatters keeps its own shape and colors, however wild or tame" {
+  sound = each(Sound.bell, :dog, :hammer, :sparrows, :paper_bag)
+  story = Story.tell()
+  colors = [0, 1, 2].map(turn => motifs.color(sound, turn))
+  for week in [4, 7] {
+    var canvas = Picture {}
+    for tick in 0..walk.ticks by 20 {
+      for bloom in blooms_at(story, Time { week, tick }) {
+        if bloom.heard.sound() == sound { bloom.scatter(edit canvas) }
+      }
+    }
+
+    expect canvas.marks.size >= 10
+    for mark in canvas.marks {
+      expect figure_of(mark.shape) == figure_of(motifs.shape(sound)) and colors.has(mark.color)
+    }
+  }
+}
+
+test "the sparrows are triangles, and the paper bag is a shower of small scraps in many colors" {
+  story = Story.tell()
+  now = Time { week: 4, tick: 150 }
+  birds = marks_of(story, :sparrows, now)
+  expect birds.size >= 6 and birds.all(mark => figure_of(mark.shape) == :triangle)
+  confetti = marks_of(story, :paper_bag, now)
+  expect confetti.size >= 40 and Set.of(confetti.map(mark => mark.color)).size >= 3
+  expect confetti.all(mark => figure_of(mark.shape) == :scrap and span(mark.shape) < 1.0)
+}
+
+test "the chain is one unbroken zigzag behind the bicycle" {
+  teeth = marks_of(Story.tell(), :chain, Time { week: 3, tick: 120 }).map(mark => mark.shape)
+  expect teeth.size >= 8 and teeth.all(tooth => motifs.bends(tooth.outlines) == 2)
+  places = teeth.map(tooth => middle(tooth.outlines.flat_map(outline => outline)))
+  for i in 1..teeth.size { expect 0.0 < places[i - 1].x - places[i].x <= span(teeth[i]) }
+
+  expect 0.0 < places[places.size - 1].x - walk.bicycle_place(120.0).x < 4.0
+}
+
+test "a bus's note is a big slow disc, which rolls along the road and around a corner" {
+  story = Story.tell()
+  road = List.filled_by(410, i => street.on_route(F64(i) / 2.0))
+  var has_turned = false
+  for note in story.heard.filter(heard => heard.week == 1) {
+    alone = hearing_only(story, heard => heard == note)
+    discs = [20, 30, 40].map(
+      age => draw(alone, Time { week: 1, tick: note.arrival.tick + age }).discs.marks[0].shape
+    )
+    expect discs.all(one => figure_of(one) == :disc and span(one) > 7.0)
+    places = discs.map(one => middle(one.outlines[0]))
+    expect places.all(place => road.any(p => (p - place).length() < 1.5))
+    (first, second) = (places[1] - places[0], places[2] - places[1])
+    expect 0.2 < first.length() < 1.0 and 0.2 < second.length() < 1.0
+    if first.cross(second) > 0.01 { has_turned = true }
+  }
+
+  expect has_turned
+}
+
+test "the whistle is one thread of round dots, which starts at his lips" {
+  story = Story.tell()
+  for tick in 0..walk.ticks by 5 {
+    dots = marks_of(story, :whistle, Time { week: 7, tick })
+    expect dots.all(dot => figure_of(dot.shape) == :disc)
+    places = dots.map(dot => middle(dot.shape.outlines[0]))
+    for i in 1..places.size { expect 0.05 < (places[i] - places[i - 1]).length() < 0.6 }
+    lips = walk.his_place(F64(tick)) + people.his_lips
+    expect (places[places.size - 1] - lips).length() < 0.6
+  }
+}
+
+// The widest that a sound's shapes get on one walk, if it's all that she hears.
+fn widest(story: Story, sound: Sound, week: Week) -> F64 {
+  alone = hearing_only(story, heard => heard.sound() == sound)
+  var most = 0.0
+  for tick in 100..walk.ticks by 9 {
+    layers = draw(alone, Time { week, tick })
+    for mark in layers.discs.marks + layers.front.marks { most = max(most, span(mark.shape)) }
+  }
+
+  most
+}
+
+test "each adjustment admits smaller shapes than all before it" {
+  story = Story.tell()
+  admitted: List<List<Sound>> = [
+    [:buses],
+    [:bell, :cello, :dog],
+    [:hammer, :sparrows, :chain],
+    [:cups, :scissors, :watering_can, :paper_bag],
+    [:whistle],
+  ]
+  var smallest = F64.infinity()
+  for group in admitted {
+    sizes = group.map(sound => widest(story, sound, if sound == :whistle { 7 } else { 4 }))
+    expect sizes.all(size => 0.0 < size < smallest)
+    smallest = sizes.min() else panic("each group has a sound")
+  }
+}
+
+test "a learned sound still blooms, but small, and makes no more ripples" {
+  story = Story.tell()
+  for sound in Sound.all.filter(sound => sound != :whistle) {
+    expect 0.0 < widest(story, sound, 7) < 0.8 * widest(story, sound, 4)
+  }
+
+  for tick in 0..walk.ticks by 9 {
+    expect not draw(story, Time { week: 1, tick }).ripples.marks.is_empty()
+    expect draw(story, Time { week: 7, tick }).ripples.marks.is_empty()
+  }
 }
