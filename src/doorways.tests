@@ -1,3 +1,5 @@
+import ./story { hearing_only }
+
 fn pattern(story: Story, sound: Sound, now: Time) -> Picture {
   var canvas = Picture {}
   draw(edit canvas, story, sound, now)
@@ -13,12 +15,14 @@ test "the doorways are bare until she starts to learn" {
   }
 }
 
-test "in the last week each sound's whole pattern is on its own house" {
+test "once a sound has settled, its whole pattern is on its own house in every frame" {
   story = Story.tell()
   for sound in Sound.all {
     house = sound.doorway else continue
-    for tick in 0..walk.ticks by 17 {
-      marks = pattern(story, sound, Time { week: 7, tick }).marks
+    for frame in 4 * walk.ticks..7 * walk.ticks {
+      now = Time.of_frame(frame)
+      if now.week < 7 and story.settled(sound, now) < 1.0 { continue }
+      marks = pattern(story, sound, now).marks
       expect marks.size == 12
       for corner in marks.flat_map(mark => mark.shape.outlines[0]) {
         from_door = corner - house.door()
@@ -32,4 +36,24 @@ test "the arch is the same on both sides" {
   number = each(0..places)
   (left, right) = (place(number).offset, place(places - 1 - number).offset)
   expect left.x.is_near(-right.x, 0.001) and left.y.is_near(right.y, 0.001)
+}
+
+test "a pattern is an even arch of its sound's shape, which swells only when she hears that sound" {
+  sound = each(Sound.all.filter(sound => sound != :whistle))
+  told = Story.tell()
+  note = told.heard.first_where(
+    heard => heard.week == 7 and heard.sound() == sound and heard.arrival.tick >= 0
+  ) else panic("she still hears it")
+  story = hearing_only(told, heard => heard.sound() != sound or heard.week < 7 or heard == note)
+  tick = note.arrival.tick
+  resting = pattern(story, sound, Time { week: 7, tick: tick - 1 })
+  sizes = resting.marks[1..].map(mark => motifs.span(mark.shape))
+  expect sizes.all(size => size > 0.8 and size.is_near(sizes[0], 0.001))
+  for mark in resting.marks[1..] {
+    expect motifs.figure_of(mark.shape) == motifs.figure_of(motifs.shape(sound))
+  }
+
+  swelling = pattern(story, sound, Time { week: 7, tick: tick + 7 })
+  expect swelling.marks[1..].any(mark => motifs.span(mark.shape) > 1.2 * sizes[0])
+  expect pattern(story, sound, Time { week: 7, tick: tick + 16 }) == resting
 }
