@@ -1,3 +1,5 @@
+import ./story { hearing_only }
+
 fn power(samples: [F64]) -> F64 { samples.sum(sample => sample * sample) }
 
 // The share of the power that's in the steps between samples, which is small for low sounds.
@@ -21,4 +23,91 @@ test "in the last week his whistle is most of what she hears" {
   }
 
   expect power(whistle) > 0.5 * power(record(story, 7))
+}
+
+// A WAV file as a player reads it.
+data Saved { per_second: Int, samples: List<F64> }
+
+fn saved(story: Story) -> Saved {
+  wav = to_wav(story)
+  per_second = wav.le32(24) else panic("the header is cut off")
+  samples = List.filled_by((wav.size - 44) / 2, i => {
+    F64(i16.wrap(wav.le16(44 + i * 2) else panic("a sample is cut off")))
+  })
+
+  Saved { per_second, samples }
+}
+
+// The frame that's showing when a sample is played.
+fn Saved.frame_at(self, sample: Int) -> Int { sample * 12 / @per_second }
+
+// Half the number of times in a second that the wave crosses zero.
+fn Saved.hertz(self, from: Int, to: Int) -> Int {
+  crossings = @samples[from..to].filter(sample => sample != 0.0).chunks_by(sample => sample > 0.0)
+  crossings.size * @per_second / 2 / (to - from)
+}
+
+test "in the saved file a note begins in the frame that it blooms, at about its sound's pitch" {
+  sound = each(Sound.all)
+  story = Story.tell()
+
+  // This one took a while to get to her, unless it's the whistle.
+  note = story.heard
+      .filter(heard => heard.sound() == sound and 10 <= heard.arrival.tick < 180)
+      .max_by(heard => heard.arrival.way.length)
+    else panic("she hears every sound")
+  track = saved(hearing_only(story, heard => heard == note))
+  first = track.samples.find_where(sample => sample != 0.0) else panic("it's silent")
+  last = track.samples.find_last_where(sample => sample != 0.0) else panic("it's silent")
+  expect track.frame_at(first) == (note.week - 1) * 240 + note.arrival.tick
+  expect last - first < 4 * track.per_second
+
+  (lowest, highest) = match sound.pitch {
+    :low => (30, 200)
+    :middle => (200, 2500)
+    :high => (800, 6000)
+    :highest => (4000, 12_000)
+  }
+
+  expect lowest <= track.hertz(first, last) <= highest
+}
+
+test "the saved file has the seven walks in order, each with all the notes that she hears on it" {
+  set_time_limit(120s)
+  story = Story.tell()
+  track = saved(story)
+  expect track.frame_at(track.samples.size) == 1680
+  length = track.samples.size / 7
+  var mix = List<F64>()
+  for week in 1..=7 {
+    var walk_mix = List.filled(length, 0.0)
+    for heard in story.heard {
+      if heard.week == week { play(edit walk_mix, story, heard) }
+    }
+
+    // Each walk fades in and out over seven frames.
+    fade = F64(7 * track.per_second / 12)
+    for i, sample in walk_mix {
+      mix.push(sample * min(F64(min(i, length - 1 - i)) / fade, 1.0))
+    }
+  }
+
+  // One gain serves all the weeks, so the fourth is as much louder in the file as it is to her.
+  gain = 30_000.0 / (mix.map(sample => sample.abs()).max() else panic("the film isn't empty"))
+  var worst = 0.0
+  for i, sample in mix { worst = max(worst, (track.samples[i] - sample * gain).abs()) }
+  expect worst < 1.001
+}
+
+test "a note is louder when it's all too much, and quieter once she has learned it" {
+  story = Story.tell()
+  note = story.heard.first_where(heard => heard.sound() == :bell and heard.arrival.tick > 140)
+    else panic("she hears the bell")
+  powers = [2, 4, 7].map(week => {
+    var samples = List.filled(walk.ticks * samples_per_tick, 0.0)
+    play(edit samples, story, Heard { ..note, week })
+    power(samples)
+  })
+
+  expect powers[1] > 4.0 * powers[0] and powers[2] < powers[0] / 2.0
 }
