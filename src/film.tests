@@ -160,3 +160,11 @@ test "a frame is the whole scene through the camera, and then the fade and the c
     expect is_whole
   }
 }
+
+test "the sheet has a frame from each week in order, and then the last frame" {
+  story = Story.tell()
+  moments = highlights.map(number => Time.of_frame(number))
+  expect moments.map(now => now.week) == [1, 2, 3, 4, 5, 6, 7, 7] and highlights[7] == 1679
+  expect sheet(story, 48)
+    == raster.tile(moments.map(now => frame(story, now, 48)), 2, 1, palette.paper)
+}

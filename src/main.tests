@@ -1,5 +1,5 @@
 // These tests run the real main on a simulated machine.
-import server/scenarios { CommandResult, read_file_bytes, run_command }
+import server/scenarios { CommandResult, read_file, read_file_bytes, run_command, write_file }
 
 fn with_tool(scene: fn()) { scenarios.run(main, autostart: false, scene) }
 
@@ -63,5 +63,33 @@ test "a number that's out of range is refused" with scenarios {
   with_tool(() => {
     result = run_command(arguments)
     expect result.exit_code == 2 and result.stdout == "" and result.stderr.starts_with("street")
+  })
+}
+
+test "frame saves the moment that its number names" with scenarios {
+  (number, week, tick) = each((0, 1, 0), (239, 1, 239), (870, 4, 150), (1679, 7, 239))
+  expected = film.frame(Story.tell(), Time { week, tick }, 96).to_ppm()
+  with_tool(() => {
+    expect run_command("frame {number} --width 96 -o a.ppm") == CommandResult {}
+    expect read_file_bytes("a.ppm") == expected
+  })
+}
+
+test "film replaces frames of the same name, and leaves other files alone" with scenarios {
+  with_tool(() => {
+    for name in ["0000.ppm", "0001.ppm", "notes.txt"] { write_file("out/{name}", "old") }
+    expect run_command("film out --week 1 --every 240 --width 16") == CommandResult {}
+    expect is_ppm("out/0000.ppm", 16, 9)
+    for name in ["0001.ppm", "notes.txt"] { expect read_file("out/{name}") == "old" }
+  })
+}
+
+test "film stops with 1 if it can't make its folder, or can't save a frame" with scenarios {
+  in_the_way = each("out", "out/0001.ppm/keep")
+  with_tool(() => {
+    write_file(in_the_way, "old")
+    result = run_command("film out --week 1 --width 16")
+    expect result.exit_code == 1 and result.stderr.starts_with("street: ")
+    expect read_file(in_the_way) == "old"
   })
 }

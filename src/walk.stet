@@ -16,7 +16,12 @@ pub type Frame = Int where 0 <= it < weeks * ticks, "the frames are numbered fro
 // A moment in the film. The tick is negative during the lead-in.
 pub data Time { week: Week, tick: Int }
 
-pub fn Time.of_frame(frame: Frame) -> Time { Time { week: frame / ticks + 1, tick: frame % ticks } }
+pub fn Time.of_frame(frame: Frame) -> Time {
+  // The frames run through each walk in turn, with 240 in each.
+  claim 0 <= result.tick < 240 and (result.week - 1) * 240 + result.tick == frame
+
+  Time { week: frame / ticks + 1, tick: frame % ticks }
+}
 
 // Every `step`th frame of one week, or of the whole film.
 pub fn frames(week: Week?, step: Int) -> List<Frame> {

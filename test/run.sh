@@ -11,6 +11,11 @@ set -eu
 "$PROGRAM" film - --width 96 --every 100 > printed
 cat frames/??00.ppm | cmp - printed
 
+# A frame that's painted alone is the same as in the run, however late in a batch it comes.
+for number in 1 247 870 1679; do
+  "$PROGRAM" frame $number --width 96 | cmp - "frames/$(printf %04d $number).ppm"
+done
+
 # The busiest frame, at the largest size.
 "$PROGRAM" frame 870 --width 7680 > large.ppm
 [ "$(head -n 2 large.ppm | tr '\n' ' ')" = "P6 7680 4320 " ]
@@ -21,3 +26,9 @@ cat frames/??00.ppm | cmp - printed
 [ "$(wc -c < walk.wav)" -eq $((44 + 140 * 24000 * 2)) ]
 header=52494646248a660057415645666d74201000000001000100c05d000080bb00000200100064617461008a6600
 [ "$(head -c 44 walk.wav | od -An -v -tx1 | tr -d ' \n')" = "$header" ]
+
+# Another run prints the same sound, and no walk is silent.
+"$PROGRAM" sound | cmp - walk.wav
+for week in 0 1 2 3 4 5 6; do
+  [ "$(tail -c +$((45 + week * 960000)) walk.wav | head -c 960000 | tr -d '\0' | wc -c)" -gt 480000 ]
+done
