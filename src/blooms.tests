@@ -167,3 +167,38 @@ test "a learned sound still blooms, but small, and makes no more ripples" {
     expect draw(story, Time { week: 7, tick }).ripples.marks.is_empty()
   }
 }
+
+test "a ripple bends around the houses, and goes only where she could hear the note" {
+  story = Story.tell()
+  var deepest = 0
+  for heard in story.heard.filter(note => note.week == 2) {
+    wave = story.street.spread_of(heard.arrival.note)
+    for spent in [0.3, 0.6, 0.9] {
+      var canvas = Picture {}
+      Bloom { heard, age: 1.0, spent, wildness: 0.0, tameness: 0.0 }.ripple(edit canvas, wave)
+      ways = canvas.marks.map(
+        dot => wave.way_to(Cell.at(middle(dot.shape.outlines[0]))) else panic("it's in a house")
+      )
+      expect not ways.is_empty()
+
+      // The dots have all come about as far, counting the way around the corners.
+      lengths = ways.map(way => way.length).sorted()
+      expect lengths[lengths.size - 1] - lengths[0] < 52
+      for way in ways { deepest = max(deepest, way.detour) }
+
+      // In the first week she could hear only a bus.
+      var early = Picture {}
+      Bloom {
+        heard: Heard { ..heard, week: 1 },
+        age: 1.0,
+        spent,
+        wildness: 0.0,
+        tameness: 0.0,
+      }.ripple(edit early, wave)
+
+      expect early.marks.is_empty() == (heard.sound() != :buses)
+    }
+  }
+
+  expect deepest > 100
+}

@@ -168,3 +168,22 @@ test "the sheet has a frame from each week in order, and then the last frame" {
   expect sheet(story, 48)
     == raster.tile(moments.map(now => frame(story, now, 48)), 2, 1, palette.paper)
 }
+
+test "the light dips gradually between two walks" {
+  story = Story.tell()
+  light = List.filled_by(14, i => {
+    frame(story, Time.of_frame(233 + i), 48).pixels.sum(byte => Int(byte))
+  })
+
+  for i in 1..7 {
+    expect light[i] < light[i - 1] and light[6 + i] < light[7 + i]
+  }
+
+  expect light[6] < light[0] / 2
+}
+
+test "she turns to him at the end of the last walk, and at no other time" {
+  story = Story.tell()
+  turned = walk.frames(none, 1).filter(number => her_pose(story, Time.of_frame(number)) == :turned)
+  expect turned == walk.frames(7, 1).last_items(32)
+}

@@ -93,3 +93,13 @@ test "film stops with 1 if it can't make its folder, or can't save a frame" with
     expect read_file(in_the_way) == "old"
   })
 }
+
+test "sound saves the soundtrack" with scenarios {
+  set_time_limit(120s)
+  expected = soundtrack.to_wav(Story.tell())
+  with_tool(() => {
+    expect run_command("sound -o a.wav") == CommandResult {}
+    is_same = read_file_bytes("a.wav") == expected
+    expect is_same
+  })
+}

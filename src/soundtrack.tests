@@ -111,3 +111,17 @@ test "a note is louder when it's all too much, and quieter once she has learned 
 
   expect powers[1] > 4.0 * powers[0] and powers[2] < powers[0] / 2.0
 }
+
+test "he whistles the tune that the thread rises and falls with" {
+  story = Story.tell()
+  for note in story.heard.filter(
+    heard => heard.sound() == :whistle and 0 <= heard.arrival.tick < 120
+  ) {
+    start = note.arrival.tick * samples_per_tick
+    var samples = List.filled(start + 4 * samples_per_tick, 0.0)
+    play(edit samples, story, note)
+    hertz = Saved { per_second: sample_rate, samples }.hertz(start, samples.size)
+    semitones_up = 12.0 * (F64(hertz) / 880.0).log2()
+    expect semitones_up.is_near(F64(sounds.whistled_at(note.arrival.note.tick)), 0.4)
+  }
+}
