@@ -16,9 +16,10 @@
 - The aid is adjusted before weeks 2, 3, 4 and 7. In weeks 5 and 6 only she changes.
 - The street has been going for five seconds when a walk begins, so its first frame already has blooms.
 - The dots on the ground retrace a low or middle note's wave front, slowed down, after she has heard it. They stop once she has learned the sound.
-- Her strain grows with the sounds that she has met and not yet learned. It makes unlearned sounds larger, wilder and louder.
+- Her strain grows with the sounds that she has met and not yet learned. It makes unlearned sounds larger and wilder, and every sound louder. A sound is quieter once she has learned it.
 - From week 5 she learns whichever unfamiliar sound she hears next, and each takes two and a half seconds.
 - A learned sound still blooms at its source, but small. Its doorway keeps its pattern even when she can't hear it, and the pattern swells when she does.
+- A path is nearly clear if going around the houses makes it only about a cell longer. So a high sound from far away can get past the corner of a terrace.
 - Only houses block sound. Trees, buses and people don't.
 - Nothing is left to chance: a frame is the same on every run.
 - A width is from 16 to 7,680 pixels, and the height is 9/16 of it, rounded down.

@@ -30,19 +30,38 @@ These hold for any path that a sound might take to her. Working out that path is
 - She can't hear the whistle before the seventh week. Then she does, if it comes straight to her from within five cells.
 - She never hears a high sound that has to go two cells out of its way. She always hears a bus that goes up to 20 cells out of its way, on a path of up to 80.
 
+These hold for whatever notes reach her, which are the same on all seven walks. Making the notes and carrying them to her is only tested.
+- In each week she hears just those notes that are loud enough for that week's setting, and none before it's made.
+- A note is chosen to bloom only if it has reached her and she can hear it. That it then does bloom, and how it looks, is only tested.
+- She has met a sound from the moment that she first hears it. In the first week she has met nothing but buses, and she doesn't meet the whistle before the seventh.
+- She only learns a sound from a note that she has heard, in the fifth walk or later. She learns none twice, and never the whistle.
+- Her lessons are at least two and a half seconds apart. In those walks she passes up a street sound's note only if she has already begun on that sound, or is busy with another.
+- A sound doesn't begin to settle before she has met it. It has settled two and a half seconds after its lesson begins, and stays settled. Drawing it on its doorway is only tested.
+
 And these:
 - Every sound's rhythm has a note on the first frame.
-- Of the notes that reach her, she hears just those that are loud enough for that week's setting.
-- She only learns a sound from a note that she has heard, and learns none twice.
-- The whistle's shapes are given the palette's yellow, and no other sound's are.
+- The frames' numbers run through each walk in turn.
+- The palette's yellow is the whistle's color, and no other sound's color comes near it. That the drawing keeps to those colors is only tested.
 
 ## What's only tested
-- Sound fills the open street, enters no house, and travels about as far as a string pulled tight around the corners.
-- Every note is made and reaches her in its time. The street is simulated once, and all seven walks share it.
-- Only what she has heard blooms, and it opens at its source.
+Nothing is left to chance, so a test of every note or every frame covers all that the film can do. These are tested that way:
+- Each note's path is about as long as a string pulled tight around the houses, and it reaches her in its time. By the last week she hears every high note that's in sight, and she never hears one whose string is more than 1.2 cells longer than a straight line.
+- A note starts to bloom in the frame that she hears it.
+- Each frame has the same street as it would if she heard nothing, but for her wince and the camera's tremble. All her blooms, the doorways and the caption are added to that.
 - It becomes too much in the fourth week. Then every sound but the whistle is learned, and stays on its own doorway.
-- In a sample of the frames, nothing is yellow but the whistle.
-- The painter, the commands, and the PPM and WAV files. The soundtrack's levels have been measured, but nobody has listened to it.
+- The caption's row shows a sound from the frame that she first hears it.
+- No shape but the whistle's is yellow, or has a color that could mix to yellow at an edge.
+- The saved soundtrack has every note that she hears, with the walks in order.
+
+These are tested on samples:
+- Sound fills the open street and enters no house. A terrace stops every high sound, and a low one gets around it.
+- Whoever makes a sound is there in every walk, from the first frame.
+- The shapes are discs, triangles, a zigzag, confetti and a thread of dots, as the spec says, and each adjustment admits smaller ones. Ripples bend around the houses.
+- In the finished pixels, each sound opens at its source, the fourth week is crowded, and each pattern is on its own doorway.
+- In the WAV file, a note of each sound begins in the frame that it blooms, at about its pitch.
+- The painter, the commands, and the PPM and WAV formats.
+
+No test can say whether the street is beautiful. The soundtrack's levels have been measured, but nobody has listened to it.
 
 ## The code
-src/street.stet and walk.stet are the place and the people's movements. sounds.stet makes the notes, spread.stet carries them, hearing.stet decides which she hears, and story.stet follows her through the weeks. film.stet puts each frame together from the other modules, which draw.
+src/street.stet and walk.stet are the place and the people's movements. sounds.stet makes the notes, spread.stet carries them, hearing.stet decides which she hears, and story.stet follows her through the weeks. film.stet puts each frame together from the other modules, which draw. Each module's tests are in it or beside it, and frames.tests looks at finished frames.
