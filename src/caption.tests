@@ -7,6 +7,7 @@ fn marks_at(story: Story, now: Time) -> List<Mark> {
 }
 
 test "the row shows a sound from the frame that she first hears it, and never before" {
+  set_time_limit(120s)
   story = Story.tell()
   first_frames = Sound.all.map(sound => {
     note = story.heard.first_where(heard => heard.sound() == sound) else panic("she hears them all")

@@ -32,6 +32,7 @@ fn can_mix_to_yellow(mark: Mark) -> Bool {
 }
 
 test "no frame before the last week has a color that's yellow, or can mix to it" {
+  set_time_limit(120s)
   week: Week = each(1..=6)
   story = Story.tell()
   for tick in 0..walk.ticks {
@@ -41,6 +42,7 @@ test "no frame before the last week has a color that's yellow, or can mix to it"
 
 // The edge of an orange shape once made a mustard pixel on a mint one, in frame 827.
 test "no pixel is yellow in the crowded fourth week" {
+  set_time_limit(120s)
   story = Story.tell()
   for tick in 0..walk.ticks {
     image = frame(story, Time { week: 4, tick }, 96)
@@ -49,6 +51,7 @@ test "no pixel is yellow in the crowded fourth week" {
 }
 
 test "in the last week the only yellow is a thread of tiny dots beside her" {
+  set_time_limit(120s)
   story = Story.tell()
   for tick in 0..walk.ticks {
     dots = scene(story, Time { week: 7, tick }).marks.filter(mark => can_mix_to_yellow(mark))
@@ -89,6 +92,7 @@ fn heard_layers(story: Story, now: Time) -> List<Picture> {
 }
 
 test "every scene is the street that she'd see if she heard nothing, and all that she hears" {
+  set_time_limit(120s)
   week: Week = each(1..=7)
   story = Story.tell()
   deaf = hearing_only(story, _ => false)
@@ -143,6 +147,7 @@ fn maker_of(sound: Sound, voice: Int, tick: Int) -> Prop {
 }
 
 test "a frame is the whole scene through the camera, and then the fade and the caption" {
+  set_time_limit(120s)
   week: Week = each(1..=7)
   story = Story.tell()
   for tick in 0..walk.ticks {

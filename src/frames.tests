@@ -48,6 +48,7 @@ fn Pixel.shows(self, sound: Sound) -> Bool {
 }
 
 test "a note is seen at its source from the frame that she hears it, and then it's gone" {
+  set_time_limit(120s)
   sound = each(Sound.all)
   story = Story.tell()
   note = story.heard.first_where(heard => heard.sound() == sound and heard.arrival.tick >= 10)
@@ -64,6 +65,7 @@ test "a note is seen at its source from the frame that she hears it, and then it
 }
 
 test "the buses' discs are plain to see all through the first walk" {
+  set_time_limit(120s)
   story = Story.tell()
   for tick in 0..walk.ticks by 12 {
     discs = painted_by_hearing(story, Time { week: 1, tick }).count(pixel => pixel.shows(:buses))

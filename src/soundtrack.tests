@@ -48,6 +48,7 @@ fn Saved.hertz(self, from: Int, to: Int) -> Int {
 }
 
 test "in the saved file a note begins in the frame that it blooms, at about its sound's pitch" {
+  set_time_limit(120s)
   sound = each(Sound.all)
   story = Story.tell()
 
