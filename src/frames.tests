@@ -119,3 +119,16 @@ test "a sound that she has learned is seen on its own doorway, even while she ca
     expect from_door.x.abs() < 3.2 and -6.1 < from_door.y < 0.2
   }
 }
+
+test "her face is clear as she passes a doorway where a sound is settling" {
+  told = Story.tell()
+  lesson = told.lesson(:sparrows) else panic("she learns the sparrows")
+  story = hearing_only(told, heard => heard == lesson)
+
+  // The last triangle has just landed, and she's in front of the arch's right side.
+  now = Time { week: 5, tick: 30 }
+  face = walk.her_place(30.0) + point(0.1, -4.05)
+  expect 0.95 < story.settled(:sparrows, now) < 1.0
+  expect 1.5 < face.x - House.nest.door().x < 3.0
+  expect painted_by_hearing(story, now).count(pixel => (pixel.place - face).length() < 0.35) == 0
+}
