@@ -119,6 +119,34 @@ test "every scene is the street that she'd see if she heard nothing, and all tha
   }
 }
 
+// The shapes that a frame has only because of what she hears.
+fn added_by_hearing(story: Story, deaf: Story, now: Time) -> List<shapes.Shape> {
+  silent = scene(deaf, now).marks
+  scene(story, now).marks.filter(mark => not silent.has(mark)).map(mark => mark.shape)
+}
+
+test "all through a lesson, what's on the doorway is behind whatever stands in front of the house" {
+  set_time_limit(120s)
+  sound = each(Sound.all)
+  house = sound.doorway else return
+  told = Story.tell()
+  lesson = told.lesson(sound) else panic("she learns every sound that has a doorway")
+  (story, deaf) = (hearing_only(told, heard => heard == lesson), hearing_only(told, _ => false))
+  finished = added_by_hearing(story, deaf, Time { week: 7, tick: 0 })
+  for elapsed in 1..=31 {
+    now = Time.of_frame((lesson.week - 1) * walk.ticks + lesson.arrival.tick + elapsed)
+    marks = scene(story, now).marks
+    on_doorway = marks.find_last_where(mark => finished.has(mark.shape)) else panic("it's bare")
+    nearer = props(deaf, now)
+      .filter(part => part.foot > house.door().y + 0.1 and not part.drawing.marks.is_empty())
+    expect not nearer.is_empty()
+    for part in nearer {
+      at = find_drawing(marks, part.drawing.marks) else panic("a part of the street is missing")
+      expect on_doorway < at
+    }
+  }
+}
+
 test "whoever makes a sound is at its source in every walk, from the first frame" {
   story = Story.tell()
   for week in 1..=walk.weeks {
