@@ -27,19 +27,24 @@ fn place(number: Int) -> Place {
   }
 }
 
+// What has reached the doorway, and the shapes that are still on their way there.
+pub data Pattern { on_wall: Picture = Picture {}, in_air: Picture = Picture {} }
+
 // While she learns a sound, its shapes fly one by one from where she heard it to their places.
 // After that, a swell runs around the arch whenever she hears it.
-pub fn draw(edit canvas: Picture, story: Story, sound: Sound, now: Time) {
-  house = sound.doorway else return
-  lesson = story.lesson(sound) else return
+pub fn draw(story: Story, sound: Sound, now: Time) -> Pattern {
+  var pattern = Pattern {}
+  house = sound.doorway else return pattern
+  lesson = story.lesson(sound) else return pattern
   settled = story.settled(sound, now)
-  if settled == 0.0 { return }
+  if settled == 0.0 { return pattern }
 
   door = house.door()
   backing = shapes.arc(door + arch_center, arch_radius + 0.75, pi, pi * 2.0)
     + [door + point(arch_radius + 0.75, 0.0), door - point(arch_radius + 0.75, 0.0)]
   doorway = shapes.arch(door, houses.door_width + 0.5, houses.door_height + 0.25).outlines[0]
-  canvas.fill(shapes.Shape { outlines: [backing, doorway.reversed()] }, palette.ink, settled * 0.62)
+  surround = shapes.Shape { outlines: [backing, doorway.reversed()] }
+  pattern.on_wall.fill(surround, palette.ink, settled * 0.62)
 
   recent = story.heard_so_far(now)
     .filter(heard => heard.sound() == sound and now.tick - heard.arrival.tick < 16)
@@ -55,9 +60,12 @@ pub fn draw(edit canvas: Picture, story: Story, sound: Sound, now: Time) {
       - point(0.0, (flight * pi).sin() * 4.0)
     size =
       0.46 * (1.0 + max(swell, 0.0) * 0.25) * min(flight * 6.0, 1.0) + (flight * pi).sin() * 0.6
+    edit canvas = if flight < 1.0 { pattern.in_air } else { pattern.on_wall }
     canvas.fill(
       motifs.shape(sound).placed(center, size, home.angle * flight),
       motifs.color(sound, (number - 5).abs()),
     )
   }
+
+  pattern
 }

@@ -1,9 +1,8 @@
 import ./story { hearing_only }
 
 fn pattern(story: Story, sound: Sound, now: Time) -> Picture {
-  var canvas = Picture {}
-  draw(edit canvas, story, sound, now)
-  canvas
+  drawn = draw(story, sound, now)
+  Picture { marks: drawn.on_wall.marks + drawn.in_air.marks }
 }
 
 test "the doorways are bare until she starts to learn" {

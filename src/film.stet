@@ -59,9 +59,11 @@ fn props(story: Story, now: Time) -> List<Prop> {
 
   for sound in Sound.all {
     if sound.doorway is some(house) {
+      pattern = doorways.draw(story, sound, now)
+      standing.push(Prop { foot: house.door().y + 0.05, drawing: pattern.on_wall })
+
       // Shapes that are still on their way fly over everything.
-      foot = if story.settled(sound, now) < 1.0 { F64.infinity() } else { house.door().y + 0.05 }
-      standing.push(prop(foot, (edit part) => doorways.draw(edit part, story, sound, now)))
+      standing.push(Prop { foot: F64.infinity(), drawing: pattern.in_air })
     }
 
     for voice in 0..sound.voices() {

@@ -86,9 +86,10 @@ fn find_drawing(marks: [Mark], drawing: [Mark]) -> Int? {
 // The layers of a frame that come from her hearing.
 fn heard_layers(story: Story, now: Time) -> List<Picture> {
   sound = blooms.draw(story, now)
-  patterns =
-    Sound.all.map(one => prop(0.0, (edit part) => doorways.draw(edit part, story, one, now)))
-  patterns.map(pattern => pattern.drawing) + [sound.ripples, sound.discs, sound.front]
+  patterns = Sound.all.map(one => doorways.draw(story, one, now))
+  patterns.map(pattern => pattern.on_wall)
+    + patterns.map(pattern => pattern.in_air)
+    + [sound.ripples, sound.discs, sound.front]
 }
 
 test "every scene is the street that she'd see if she heard nothing, and all that she hears" {
@@ -140,9 +141,14 @@ test "all through a lesson, what's on the doorway is behind whatever stands in f
     nearer = props(deaf, now)
       .filter(part => part.foot > house.door().y + 0.1 and not part.drawing.marks.is_empty())
     expect not nearer.is_empty()
+
+    // Shapes that are still on their way are in front of it all.
+    flying = doorways.draw(story, sound, now).in_air.marks
+    expect flying.is_empty() == (elapsed >= 29)
     for part in nearer {
       at = find_drawing(marks, part.drawing.marks) else panic("a part of the street is missing")
       expect on_doorway < at
+      expect not marks[..at].any(mark => flying.has(mark))
     }
   }
 }
