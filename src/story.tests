@@ -71,3 +71,20 @@ test "her strain never jumps during a walk" {
     }
   }
 }
+
+// What the diary says that she learned in a week.
+fn learned_in_diary(story: Story, week: Week) -> Text {
+  diary = story.diary()
+  entry = diary.split_text("Week ").get(week) else panic("every week has an entry")
+  entry.cut_text("  Learned: ").1 else ""
+}
+
+test "the diary has the cello in the sixth week, if that's when its shapes reach the doorway" {
+  story = hearing_only(
+    Story.tell(),
+    note => note.sound() == :cello and note.week == 5 and note.arrival.tick >= 220,
+  )
+  expect 0.0 < story.settled(:cello, Time.of_frame(1199)) < 0.7
+  expect learned_in_diary(story, 5) == ""
+  expect learned_in_diary(story, 6) == "cello.\n"
+}
