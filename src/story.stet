@@ -206,6 +206,15 @@ pub fn Story.strain(self, now: Time) -> F64 {
   ((unfamiliar - F64(comfortable)) / F64(overwhelming - comfortable)).clamp(0.0, 1.0)
 }
 
+// The week in whose walk a sound is first seen to have settled. A lesson may run on into the next.
+fn Story.week_learned(self, sound: Sound) -> Week? {
+  for week in 1..=walk.weeks {
+    if @settled(sound, Time { week, tick: walk.ticks - 1 }) == 1.0 { return week }
+  }
+
+  none
+}
+
 // A few lines on each week.
 pub fn Story.diary(self) -> Text {
   var diary = ""
@@ -221,7 +230,7 @@ pub fn Story.diary(self) -> Text {
 
     if not met.is_empty() { diary.add("  New: {names(met)}.\n") }
     if @strain(end) == 1.0 { diary.add("  It's far too much.\n") }
-    learned = @lessons.filter(note => note.week == week).map(note => note.sound())
+    learned = @lessons.map(note => note.sound()).filter(sound => @week_learned(sound) == week)
     if not learned.is_empty() { diary.add("  Learned: {names(learned)}.\n") }
   }
 

@@ -91,21 +91,20 @@ test "the diary has the cello in the sixth week, if that's when its shapes reach
 
 test "the diary has a sound as learned in just the week that it's first seen to have settled" {
   set_time_limit(120s)
+  told = Story.tell()
+  moments = walk.frames(none, 1).map(frame => Time.of_frame(frame))
 
   // From 0 it's the real story. The others hold her lessons back to the end of the fifth walk.
-  first_tick = each([0] + List.filled_by(40, i => 200 + i))
-  story = hearing_only(Story.tell(), note => note.week != 5 or note.arrival.tick >= first_tick)
-  settled_in = Sound.all.map(sound => {
-    walk.frames(none, 1)
-      .map(frame => Time.of_frame(frame))
-      .first_where(now => story.settled(sound, now) == 1.0)?.week
-  })
-
-  for week in 1..=walk.weeks {
-    learned = learned_in_diary(story, week)
-    for i, sound in Sound.all {
-      expect learned.count(sound.name.replace("_", " "))
-        == if settled_in[i] == week { 1 } else { 0 }
+  for first_tick in [0] + List.filled_by(40, i => 200 + i) {
+    story = hearing_only(told, note => note.week != 5 or note.arrival.tick >= first_tick)
+    settled_in =
+      Sound.all.map(sound => moments.first_where(now => story.settled(sound, now) == 1.0)?.week)
+    for week in 1..=walk.weeks {
+      learned = learned_in_diary(story, week)
+      for i, sound in Sound.all {
+        expected = if settled_in[i] == week { 1 } else { 0 }
+        expect learned.count(sound.name.replace("_", " ")) == expected
+      }
     }
   }
 }
