@@ -69,3 +69,11 @@ test "on the real walk she hears a high note that's in sight, and none from arou
   // The other high sounds are never that far around a house from her.
   expect lost == Set.of([Sound.hammer, :sparrows, :cups, :scissors])
 }
+
+test "she doesn't hear the cobbler's hammer through the house next door" {
+  // She's at the top of the square, and the dog's house is squarely between them.
+  arrival = Soundscape.simulate().arrivals
+      .first_where(arrival => arrival.note.sound == :hammer and arrival.tick == 149)
+    else panic("a note of the hammer reaches her then")
+  expect not hears(7, :hammer, arrival.way)
+}
