@@ -77,3 +77,28 @@ test "she doesn't hear the cobbler's hammer through the house next door" {
     else panic("a note of the hammer reaches her then")
   expect not hears(7, :hammer, arrival.way)
 }
+
+test "on the real walk she hears no high note through three cells of houses" {
+  for arrival in Soundscape.simulate().arrivals {
+    (from, to) = sounds.ends_of(arrival)
+    if is_high(arrival.note.sound) and spread.length_indoors(from, to) >= 3.0 {
+      for week in 1..=walk.weeks { expect not hears(week, arrival.note.sound, arrival.way) }
+    }
+  }
+}
+
+test "wherever a high sound is made, she can't hear it through three cells of houses" (
+  column: spread.Column,
+  row: spread.Row,
+) {
+  source = Cell { column, row }
+  if not source.is_open() { return }
+  wave = Spread.from(source)
+  for tick in 0..walk.ticks by 3 {
+    ear = Cell.at(walk.her_place(F64(tick)))
+    way = wave.way_to(ear) else panic("there's no way")
+    if spread.length_indoors(source.center(), ear.center()) >= 3.0 {
+      expect not Sound.all.any(sound => is_high(sound) and hears(7, sound, way))
+    }
+  }
+}

@@ -1,8 +1,8 @@
 import ./shapes { Point, point }
 import ./street { House }
 
-type Column = Int where 0 <= it < 96
-type Row = Int where 15 <= it < 54
+pub type Column = Int where 0 <= it < 96
+pub type Row = Int where 15 <= it < 54
 
 fn way(from: Cell, to: Cell) -> Way { Spread.from(from).way_to(to) else panic("there's no way") }
 
@@ -32,16 +32,26 @@ test "sound fills every open cell, and enters no house" (column: Column, row: Ro
 // The model uses no cells. It pulls a string tight around the corners of the two lower terraces.
 const terraces = [(11.0, 38.0), (66.0, 85.0)]
 
+fn is_indoors(p: Point) -> Bool {
+  25.001 < p.y < 34.999 and terraces.any(((left, right)) => left + 0.001 < p.x < right - 0.001)
+}
+
 pub fn is_blocked(a: Point, b: Point) -> Bool {
   for step in 0..400 {
-    p = a.mix(b, F64(step) / 400.0)
-    if 25.001 < p.y < 34.999
-        and terraces.any(((left, right)) => left + 0.001 < p.x < right - 0.001) {
-      return true
-    }
+    if is_indoors(a.mix(b, F64(step) / 400.0)) { return true }
   }
 
   false
+}
+
+// How many cells of a straight line lie inside the terraces, to within a tenth at each of them.
+pub fn length_indoors(a: Point, b: Point) -> F64 {
+  var indoors = 0
+  for step in 0..1200 {
+    if is_indoors(a.mix(b, F64(step) / 1200.0)) { indoors += 1 }
+  }
+
+  (b - a).length() * F64(indoors) / 1200.0
 }
 
 pub fn string_length(from: Point, to: Point) -> F64 {
