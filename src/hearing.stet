@@ -35,10 +35,16 @@ pub fn hears(week: Week, sound: Sound, way: Way) -> Bool {
 
   // The whistle comes last, and then she does hear it if he's within five cells and in sight.
   claim if result and sound == :whistle { week == 7 }
-  claim if week == 7 and sound == :whistle and way.length <= 50 and way.detour == 0 { result }
+  claim if week == 7
+      and sound == :whistle
+      and way.length <= 50
+      and way.detour == 0
+      and way.blocked == 0 {
+    result
+  }
 
   // A high sound needs a nearly clear path, and a bus can come a long way around.
-  claim if result and sound.pitch is :high | :highest { way.detour < 20 }
+  claim if result and sound.pitch is :high | :highest { way.detour < 20 and way.blocked < 30 }
   claim if sound == :buses and way.length <= 800 and way.detour <= 200 { result }
 
   margin(week, sound, way) >= 0

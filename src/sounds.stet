@@ -7,12 +7,13 @@ import ./walk { Bus }
 
 pub type Decibels = Int where 0 <= it <= 120
 
-// `shadow` is the decibels that a sound loses for each cell of its detour around buildings.
-pub table Pitch | shadow: Decibels {
-  low           | 1
-  middle        | 2
-  high          | 30
-  highest       | 45
+// `shadow` is the decibels that a sound loses for each cell of its detour around buildings, and
+// `blocking` is what it loses for each cell of houses on the straight line.
+pub table Pitch | shadow: Decibels | blocking: Decibels {
+  low           | 1                | 0
+  middle        | 2                | 0
+  high          | 30               | 20
+  highest       | 45               | 20
 }
 
 // A rhythm repeats, and has a character for each tick. An x is a note.
@@ -33,7 +34,10 @@ pub table Sound | pitch: Pitch | loudness: Decibels | doorway: House? | rhythm: 
 
 // The level that's left at the end of a way. It may be below zero.
 pub fn Sound.level_after(self, way: Way) -> Int {
-  @loudness - way.length * 3 / 100 - way.detour * @pitch.shadow / 10
+  @loudness
+    - way.length * 3 / 100
+    - way.detour * @pitch.shadow / 10
+    - way.blocked * @pitch.blocking / 10
 }
 
 pub fn Sound.is_made_at(self, tick: Int) -> Bool { @rhythm[tick.floor_mod(@rhythm.size)] == 'x' }

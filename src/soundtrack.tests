@@ -66,6 +66,7 @@ test "in the saved file a note begins in the frame that it blooms, at about its 
   (lowest, highest) = match sound.pitch {
     :low => (30, 200)
     :middle => (200, 2500)
+    :high if sound == :sparrows => (800, 6100)  // Their top note averages 6,054.
     :high => (800, 6000)
     :highest => (4000, 12_000)
   }

@@ -8,11 +8,12 @@ import ./street { Cell }
 pub type Tenths = Int where 0 <= it <= 1_000_000
 
 // The way from a source to a cell. `detour` is how much longer it is than a straight line, which
-// tells how deep the cell lies in the shadow of a building.
-pub data Way { length: Tenths, detour: Tenths }
+// tells how deep the cell lies in the shadow of a building. `blocked` is how much of that straight
+// line is inside houses.
+pub data Way { length: Tenths, detour: Tenths, blocked: Tenths }
 
 // Where a sound gets to, and how far it travels to get there.
-pub type Spread { source: Cell, fronts: List<Front?> }
+pub type Spread { ways: List<Way?> }
 
 data Front { traveled: F64, corner: Cell }
 
@@ -42,14 +43,27 @@ pub fn Spread.from(source: Cell) -> Spread {
     }
   }
 
-  Spread { source, fronts }
+  Spread {
+    ways: List.filled_by(
+      fronts.size,
+      i => fronts[i].map(front => front.way(source, Cell.from_index(i))),
+    ),
+  }
 }
 
 // Returns none if the sound never gets to the cell.
 pub fn Spread.way_to(self, cell: Cell) -> Way? {
   if not cell.is_on_map() { return none }
-  front = try @fronts[cell.index()]
-  Way { length: tenths(front.traveled), detour: tenths(front.traveled - distance(@source, cell)) }
+  @ways[cell.index()]
+}
+
+// The way by which a front has come from its source to the cell that it's in.
+fn Front.way(self, source: Cell, cell: Cell) -> Way {
+  Way {
+    length: tenths(@traveled),
+    detour: tenths(@traveled - distance(source, cell)),
+    blocked: tenths(street.length_in_houses(source, cell)),
+  }
 }
 
 fn is_nearer(a: (F64, Int), b: (F64, Int)) -> Bool { a.0 < b.0 }

@@ -8,13 +8,14 @@ fn way(from: Cell, to: Cell) -> Way { Spread.from(from).way_to(to) else panic("t
 
 test "sound goes straight across the open square" {
   expect way(Cell { column: 40, row: 20 }, Cell { column: 52, row: 36 })
-    == Way { length: 200, detour: 0 }
+    == Way { length: 200, detour: 0, blocked: 0 }
 }
 
 test "sound goes around a terrace, and not through it" {
   around = way(Cell { column: 30, row: 20 }, Cell { column: 30, row: 40 })
   expect 270 <= around.length <= 300
   expect around.detour == around.length - 200
+  expect around.blocked == 100
 }
 
 test "sound fills every open cell, and enters no house" (column: Column, row: Row) {
@@ -86,5 +87,6 @@ test "a way is as long as a tight string" (column: Column, row: Row) {
     // Sound turns in the middle of a cell, which costs up to a cell at each of two corners.
     expect -0.3 <= F64(found.length) / 10.0 - string <= 2.0
     if not is_blocked(source.center(), ear.center()) { expect found.detour <= 3 }
+    expect (F64(found.blocked) / 10.0).is_near(length_indoors(source.center(), ear.center()), 0.25)
   }
 }

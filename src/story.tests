@@ -44,7 +44,7 @@ expect learn([]).is_empty()
 
 fn heard_at(week: Week, tick: Int, sound: Sound) -> Heard {
   note = Note { sound, voice: 0, tick }
-  Heard { week, arrival: Arrival { note, tick, way: Way { length: 0, detour: 0 } } }
+  Heard { week, arrival: Arrival { note, tick, way: Way { length: 0, detour: 0, blocked: 0 } } }
 }
 
 test "she learns the first of two notes that tie, and a lesson runs on into the next walk" {

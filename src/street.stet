@@ -34,6 +34,28 @@ fn House.covers(self, cell: Cell) -> Bool {
   @left <= cell.column < @left + @width and @front - house_depth <= cell.row < @front
 }
 
+// How much of the straight line between the middles of two cells lies inside houses.
+pub fn length_in_houses(from: Cell, to: Cell) -> F64 {
+  (start, end) = (from.center(), to.center())
+  share = House.all.sum(house => {
+    across = crossing(start.x, end.x, house.left, house.left + house.width)
+    down = crossing(start.y, end.y, house.front - house_depth, house.front)
+    max(min(across.1, down.1) - max(across.0, down.0), 0.0)
+  })
+
+  share * (end - start).length()
+}
+
+// How far along a move it comes between two edges, and how far along it leaves, from 0 to 1.
+fn crossing(start: F64, end: F64, low: Int, high: Int) -> (F64, F64) {
+  if start == end {
+    return (0.0, if F64(low) < start < F64(high) { 1.0 } else { 0.0 })
+  }
+
+  (a, b) = ((F64(low) - start) / (end - start), (F64(high) - start) / (end - start))
+  (max(min(a, b), 0.0), min(max(a, b), 1.0))
+}
+
 pub data Cell { column: Int, row: Int }
 
 pub fn Cell.at(place: Point) -> Cell {
