@@ -31,12 +31,18 @@ fn can_mix_to_yellow(mark: Mark) -> Bool {
   Int(green) - Int(blue) > 80
 }
 
+// A pale yellow has too much blue for that, but its red and green still lie together, above it.
+fn is_yellowish(mark: Mark) -> Bool {
+  [red, green, blue] = picture.channels(mark.color)
+  can_mix_to_yellow(mark) or (Int(red) - Int(green)).abs() < Int(min(red, green)) - Int(blue)
+}
+
 test "no frame before the last week has a color that's yellow, or can mix to it" {
   set_time_limit(120s)
   week: Week = each(1..=6)
   story = Story.tell()
   for tick in 0..walk.ticks {
-    expect not compose(story, Time { week, tick }).marks.any(mark => can_mix_to_yellow(mark))
+    expect not compose(story, Time { week, tick }).marks.any(mark => is_yellowish(mark))
   }
 }
 
@@ -54,12 +60,12 @@ test "in the last week the only yellow is a thread of tiny dots beside her" {
   set_time_limit(120s)
   story = Story.tell()
   for tick in 0..walk.ticks {
-    dots = scene(story, Time { week: 7, tick }).marks.filter(mark => can_mix_to_yellow(mark))
+    dots = scene(story, Time { week: 7, tick }).marks.filter(mark => is_yellowish(mark))
     expect dots.size >= 25 and dots.all(dot => is_yellow(picture.channels(dot.color)))
 
     // The finished frame adds just the whistle's dot in the caption.
     finished = compose(story, Time { week: 7, tick })
-    expect finished.marks.count(mark => can_mix_to_yellow(mark)) == dots.size + 1
+    expect finished.marks.count(mark => is_yellowish(mark)) == dots.size + 1
 
     her_ear = walk.her_place(F64(tick)) - point(0.0, 4.0)
     for dot in dots {

@@ -34,6 +34,12 @@ fn star(points: Int, waist: F64) -> Shape {
   }))
 }
 
+// Its hue is within 30 degrees of pure yellow's.
+spec fn has_yellow_hue(paint: Color) -> Bool {
+  (red, green, blue) = (Int(paint) / 65536 % 256, Int(paint) / 256 % 256, Int(paint) % 256)
+  (red - green).abs() < min(red, green) - blue
+}
+
 // A sound's shapes take its colors in turn.
 pub fn color(sound: Sound, turn: Int) -> Color {
   // Yellow is the whistle's alone.
@@ -41,6 +47,9 @@ pub fn color(sound: Sound, turn: Int) -> Color {
 
   // No other sound's color comes near it. A yellow has far more green than blue.
   claim if sound != :whistle { Int(result) / 256 % 256 - Int(result) % 256 <= 80 }
+
+  // The whistle's color has a yellow's hue, and no other does, however pale or dark.
+  claim has_yellow_hue(result) == (sound == :whistle)
 
   (first, second, third) = match sound {
     :buses => (palette.coral, palette.rose, palette.blue)
