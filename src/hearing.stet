@@ -29,23 +29,22 @@ fn margin(week: Week, sound: Sound, way: Way) -> Int {
   sound.level_after(way) - threshold(week, sound.pitch)
 }
 
+spec fn is_in_sight(way: Way) -> Bool { way.detour == 0 and way.blocked == 0 }
+
 pub fn hears(week: Week, sound: Sound, way: Way) -> Bool {
   // At first there are only the buses.
   claim if result and week == 1 { sound == :buses }
 
   // The whistle comes last, and then she does hear it if he's within five cells and in sight.
   claim if result and sound == :whistle { week == 7 }
-  claim if week == 7
-      and sound == :whistle
-      and way.length <= 50
-      and way.detour == 0
-      and way.blocked == 0 {
-    result
-  }
+  claim if week == 7 and sound == :whistle and way.length <= 50 and is_in_sight(way) { result }
 
   // A high sound needs a nearly clear path, and a bus can come a long way around.
   claim if result and sound.pitch is :high | :highest { way.detour < 20 and way.blocked < 30 }
   claim if sound == :buses and way.length <= 800 and way.detour <= 200 { result }
+
+  // From the fourth week she hears each of the street's sounds that's within 60 cells and in sight.
+  claim if week >= 4 and sound != :whistle and way.length <= 600 and is_in_sight(way) { result }
 
   margin(week, sound, way) >= 0
 }

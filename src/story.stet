@@ -129,6 +129,8 @@ pub fn Story.lesson(self, sound: Sound) -> Heard? {
 
 // How far a sound has settled on its doorway, from 0 to 1.
 pub fn Story.settled(self, sound: Sound, now: Time) -> F64 {
+  claim 0.0 <= result <= 1.0
+
   // Nothing settles during the first four walks, and the whistle never does.
   claim if sound == :whistle { result == 0.0 }
   claim if now.week <= 4 and now.tick < walk.ticks { result == 0.0 }
