@@ -3,6 +3,10 @@
 ## Open questions
 - The spec wants "small daily surprises", and also that only her hearing changes. So every surprise is silent, and every walk has exactly the same sounds. Should a surprise be allowed to make a noise?
 - Buses, sparrows and a bicycle have no doorway, so they settle on the depot, the house with the nest and the cycle shop. The whistle settles nowhere, and stays beside her.
+- How clear is "nearly clear"? A high sound can clip the corner of a house by a cell or two, and three cells stop it. It could be stricter or looser.
+- In the soundtrack her strain lifts the sounds that she has learned too, by up to 2.2 times early in week 5. In the picture it leaves them alone. Should the soundtrack do the same?
+- The words of weeks 2 to 6 are titles, shown from the walk's first frame. So "Somebody has a cello" comes four seconds before she hears it, and "Every sound has its own door" ten seconds before that's so. Should they wait, as the last week's do?
+- Spring comes on over the weeks, in the sky and the trees. "Only her hearing changes" was taken to be about the sounds. Should the scenery stand still too?
 
 ## Rules that must always hold
 1. Every sound is being made from the first frame, his whistling too. Only her hearing changes.
@@ -14,14 +18,15 @@
 
 ## Other rules
 - The aid is adjusted before weeks 2, 3, 4 and 7. In weeks 5 and 6 only she changes.
-- The street has been going for five seconds when a walk begins, so its first frame already has blooms.
+- The street has been going for five seconds when a walk begins, so its first frame already has blooms. The diary counts the notes of those seconds too.
 - The dots on the ground retrace a low or middle note's wave front, slowed down, after she has heard it. They stop once she has learned the sound.
 - Her strain grows with the sounds that she has met and not yet learned. It makes unlearned sounds larger and wilder, and every sound louder. A sound is quieter once she has learned it.
-- From week 5 she learns whichever unfamiliar sound she hears next, and each takes two and a half seconds.
+- From week 5 she learns whichever unfamiliar sound she hears next, and each takes two and a half seconds. A lesson can run on into the next walk, and the diary then lists it there.
 - A learned sound still blooms at its source, but small. Its doorway keeps its pattern even when she can't hear it, and the pattern swells when she does.
-- A path is nearly clear if going around the houses makes it only about a cell longer. So a high sound from far away can get past the corner of a terrace.
+- A high sound fades quickly with each cell of houses on the straight line to her, so a faint one is lost sooner than a loud one.
+- The buses' discs pass behind the lower terrace on every side of it, so its houses can cut the top off a large disc on the near road.
 - Only houses block sound. Trees, buses and people don't.
 - Nothing is left to chance: a frame is the same on every run.
 - A width is from 16 to 7,680 pixels, and the height is 9/16 of it, rounded down.
 - `film` names each file by its frame's number, as in 0720.ppm. It makes the folder, replaces frames of the same name and leaves other files alone.
-- The exit code is 2 for a wrong command line, and 1 if something can't be saved.
+- The exit code is 2 for a wrong command line, and 1 if something can't be saved. If the output pipe closes, it's 1 for `film` and `diary`, and 141 for the others.

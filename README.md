@@ -28,7 +28,9 @@ These hold for any path that a sound might take to her. Working out that path is
 - In the first week she can hear nothing but buses.
 - No adjustment takes a sound away.
 - She can't hear the whistle before the seventh week. Then she does, if it comes straight to her from within five cells.
-- She never hears a high sound that has to go two cells out of its way. She always hears a bus that goes up to 20 cells out of its way, on a path of up to 80.
+- From the fourth week she hears any other sound that comes straight to her from within 60 cells. Which sounds the second and third weeks let in is only tested.
+- She never hears a high sound if three cells of the straight line to her are inside houses, or if it has to go two cells out of its way.
+- She always hears a bus that goes up to 20 cells out of its way, on a path of up to 80.
 
 These hold for whatever notes reach her, which are the same on all seven walks. Making the notes and carrying them to her is only tested.
 - In each week she hears just those notes that are loud enough for that week's setting, and none before it's made.
@@ -41,20 +43,22 @@ These hold for whatever notes reach her, which are the same on all seven walks. 
 And these:
 - Every sound's rhythm has a note on the first frame.
 - The frames' numbers run through each walk in turn.
-- The palette's yellow is the whistle's color, and no other sound's color comes near it. That the drawing keeps to those colors is only tested.
+- The whistle's color is a yellow, and no other sound's is, however pale or dark. That the drawing keeps to those colors is only tested.
 
 ## What's only tested
 Nothing is left to chance, so a test of every note or every frame covers all that the film can do. These are tested that way:
-- Each note's path is about as long as a string pulled tight around the houses, and it reaches her in its time. By the last week she hears every high note that's in sight, and she never hears one whose string is more than 1.2 cells longer than a straight line.
+- Each note's path is about as long as a string pulled tight around the houses, and it reaches her in its time. By the last week she hears every high note that's in sight, and she never hears one through three cells of houses, or one whose string is more than 1.2 cells longer than a straight line.
 - A note starts to bloom in the frame that she hears it.
 - Each frame has the same street as it would if she heard nothing, but for her wince and the camera's tremble. All her blooms, the doorways and the caption are added to that.
 - It becomes too much in the fourth week. Then every sound but the whistle is learned, and stays on its own doorway.
+- While she learns a sound, what has reached the doorway is behind whoever stands in front of it.
+- The diary has a sound as learned in the week that it settles.
 - The caption's row shows a sound from the frame that she first hears it.
 - No shape but the whistle's is yellow, or has a color that could mix to yellow at an edge.
-- The saved soundtrack has every note that she hears, with the walks in order.
+- The saved soundtrack has every note that she hears during a walk, with the walks in order.
 
 These are tested on samples:
-- Sound fills the open street and enters no house. A terrace stops every high sound, and a low one gets around it.
+- Sound fills the open street and enters no house. Three cells of houses stop every high sound, and a low one gets around a terrace.
 - Whoever makes a sound is there in every walk, from the first frame.
 - The shapes are discs, triangles, a zigzag, confetti and a thread of dots, as the spec says, and each adjustment admits smaller ones. Ripples bend around the houses.
 - In the finished pixels, each sound opens at its source, the fourth week is crowded, and each pattern is on its own doorway.
