@@ -1,27 +1,26 @@
 # Notes
 
 ## Open questions
-- The spec wants "small daily surprises", and also that only her hearing changes. So every surprise is silent, and every walk has exactly the same sounds. Should a surprise be allowed to make a noise?
-- Buses, sparrows and a bicycle have no doorway, so they settle on the depot, the house with the nest and the cycle shop. The whistle settles nowhere, and stays beside her.
-- How clear is "nearly clear"? A high sound can clip the corner of a house by a cell or two, and three cells stop it. It could be stricter or looser.
 - In the soundtrack her strain lifts the sounds that she has learned too, by up to 2.2 times early in week 5. In the picture it leaves them alone. Should the soundtrack do the same?
 - The words of weeks 2 to 6 are titles, shown from the walk's first frame. So "Somebody has a cello" comes four seconds before she hears it, and "Every sound has its own door" ten seconds before that's so. Should they wait, as the last week's do?
-- Spring comes on over the weeks, in the sky and the trees. "Only her hearing changes" was taken to be about the sounds. Should the scenery stand still too?
 
 ## Rules that must always hold
-1. Every sound is being made from the first frame, his whistling too. Only her hearing changes.
+1. Every sound is being made from the first frame, his whistling too. Only her hearing changes: every walk has exactly the same sounds.
 2. Nothing blooms unless it has reached her and she can hear it.
-3. Low sounds bend around buildings. High ones need a nearly clear path.
+3. Low sounds bend around buildings. High ones need a nearly clear path: one can clip the corner of a house, but three cells of houses stop it.
 4. At first she hears only buses, and no adjustment takes a sound away from her.
 5. It gets far too much before it gets tidy. She only learns a sound that she has heard, and then it stays on its own doorway.
 6. The whistle comes last, and nothing else in the film is yellow.
 
 ## Other rules
 - The aid is adjusted before weeks 2, 3, 4 and 7. In weeks 5 and 6 only she changes.
+- The small daily surprises are silent.
+- Spring comes on over the weeks, in the sky and the trees. "Only her hearing changes" is about the sounds.
 - The street has been going for five seconds when a walk begins, so its first frame already has blooms. The diary counts the notes of those seconds too.
 - The dots on the ground retrace a low or middle note's wave front, slowed down, after she has heard it. They stop once she has learned the sound.
 - Her strain grows with the sounds that she has met and not yet learned. It makes unlearned sounds larger and wilder, and every sound louder. A sound is quieter once she has learned it.
 - From week 5 she learns whichever unfamiliar sound she hears next, and each takes two and a half seconds. A lesson can run on into the next walk, and the diary then lists it there.
+- The buses settle on the depot, the sparrows on the house with the nest and the bicycle on the cycle shop. The whistle settles nowhere, and stays beside her.
 - A learned sound still blooms at its source, but small. Its doorway keeps its pattern even when she can't hear it, and the pattern swells when she does.
 - A high sound fades quickly with each cell of houses on the straight line to her, so a faint one is lost sooner than a loud one.
 - The buses' discs pass behind the lower terrace on every side of it, so its houses can cut the top off a large disc on the near road.
