@@ -50,3 +50,18 @@ test "each week has its own words, and the last line doesn't give the whistle aw
     }
   }
 }
+
+fn line_opacity(story: Story, frame: Int) -> F64 {
+  marks_at(story, Time.of_frame(frame))[2].opacity
+}
+
+test "a line waits for its moment in the story, and then takes 18 frames to fade in" {
+  (last_blank, in_full) = each((291, 309), (806, 824), (961, 979), (1320, 1338), (1590, 1608))
+  story = Story.tell()
+  first_frame = last_blank - last_blank % walk.ticks
+  for frame in first_frame..first_frame + walk.ticks {
+    opacity = line_opacity(story, frame)
+    expect (opacity == 0.0) == (frame <= last_blank)
+    expect (opacity == 1.0) == (frame >= in_full)
+  }
+}
