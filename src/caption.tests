@@ -1,4 +1,6 @@
+import ./hearing { Heard }
 import ./picture { Mark }
+import ./story { hearing_only }
 
 fn marks_at(story: Story, now: Time) -> List<Mark> {
   var canvas = Picture {}
@@ -64,4 +66,50 @@ test "a line waits for its moment in the story, and then takes 18 frames to fade
     expect (opacity == 0.0) == (frame <= last_blank)
     expect (opacity == 1.0) == (frame >= in_full)
   }
+}
+
+fn frame_of(note: Heard) -> Int { (note.week - 1) * walk.ticks + note.arrival.tick }
+
+// The frame in which the line of a week that waits comes true, if it ever does.
+fn comes_true(story: Story, week: Week) -> Int? {
+  match week {
+    2 => story.heard.filter(note => note.sound() == :cello).map(note => frame_of(note)).min()
+    4 => walk.frames(4, 1).first_where(frame => story.strain(Time.of_frame(frame)) == 1.0)
+    5 => story.lessons.map(note => frame_of(note)).min()
+    6 if story.lessons.size == 11 => story.lessons.map(note => frame_of(note) + 30).max()
+    else => none
+  }
+}
+
+// The real story, and others in which things happen later or never.
+fn retellings() -> List<Story> {
+  told = Story.tell()
+  [
+    hearing_only(told, _ => false),
+    hearing_only(told, note => note.arrival.tick >= 100),
+    hearing_only(told, note => note.arrival.tick >= 230),
+    hearing_only(told, note => note.sound() != :cello),
+    hearing_only(told, note => note.sound() != :scissors or note.week != 6),
+    hearing_only(told, note => note.week != 5),
+    told,
+  ]
+}
+
+test "whatever she hears, a line is blank until it's true, and then fades in and stays" {
+  set_time_limit(120s)
+  week: Week = each(2, 4, 5, 6)
+  for story in retellings() {
+    moment = comes_true(story, week)
+    for frame in walk.frames(week, 1) {
+      expected = if moment is some(first) { shapes.ease(F64(frame - first) / 18.0) } else { 0.0 }
+      expect line_opacity(story, frame) == expected
+    }
+  }
+}
+
+test "the lines of the first and third weeks show from the first frame, and are true by then" {
+  story = Story.tell()
+  expect walk.frames(each(1, 3), 1).all(frame => line_opacity(story, frame) == 1.0)
+  expect Sound.all.filter(sound => story.has_met(sound, Time { week: 1, tick: 0 })) == [:buses]
+  expect story.has_met(:sparrows, Time { week: 3, tick: 0 })
 }
