@@ -2,7 +2,6 @@
 
 ## Open questions
 - In the soundtrack her strain lifts the sounds that she has learned too, by up to 2.2 times early in week 5. In the picture it leaves them alone. Should the soundtrack do the same?
-- The words of weeks 2 to 6 are titles, shown from the walk's first frame. So "Somebody has a cello" comes four seconds before she hears it, and "Every sound has its own door" ten seconds before that's so. Should they wait, as the last week's do?
 
 ## Rules that must always hold
 1. Every sound is being made from the first frame, his whistling too. Only her hearing changes: every walk has exactly the same sounds.
@@ -11,6 +10,7 @@
 4. At first she hears only buses, and no adjustment takes a sound away from her.
 5. It gets far too much before it gets tidy. She only learns a sound that she has heard, and then it stays on its own doorway.
 6. The whistle comes last, and nothing else in the film is yellow.
+7. No caption says a thing before it's true.
 
 ## Other rules
 - The aid is adjusted before weeks 2, 3, 4 and 7. In weeks 5 and 6 only she changes.
@@ -24,6 +24,7 @@
 - A learned sound still blooms at its source, but small. Its doorway keeps its pattern even when she can't hear it, and the pattern swells when she does.
 - A high sound fades quickly with each cell of houses on the straight line to her, so a faint one is lost sooner than a loud one.
 - The buses' discs pass behind the lower terrace on every side of it, so its houses can cut the top off a large disc on the near road.
+- The line beside the week's name is blank until its moment, then fades in over 18 frames and stays. Week 2's waits until she first hears the cello, week 4's until her strain is full, week 5's until her first lesson begins, and week 6's until every sound but the whistle has settled. Week 7's waits for 150 frames. Those of weeks 1 and 3 show from the first frame.
 - Only houses block sound. Trees, buses and people don't.
 - Nothing is left to chance: a frame is the same on every run.
 - A width is from 16 to 7,680 pixels, and the height is 9/16 of it, rounded down.

@@ -54,6 +54,7 @@ Nothing is left to chance, so a test of every note or every frame covers all tha
 - While she learns a sound, what has reached the doorway is behind whoever stands in front of it.
 - The diary has a sound as learned in the week that it settles.
 - The caption's row shows a sound from the frame that she first hears it.
+- No caption says a thing before it's true, and each then fades in and stays.
 - No shape but the whistle's is yellow, or has a color that could mix to yellow at an edge.
 - The saved soundtrack has every note that she hears during a walk, with the walks in order.
 

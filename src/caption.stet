@@ -24,19 +24,42 @@ table words(week: Week) -> (Str, Str) {
 }
 
 // The last line waits until the viewer has had time to wonder about the yellow dots.
-const last_line_tick = 150.0
+const last_line_tick = 150
+
+const fade_ticks = 18
+
+// No line is due before it's true. Those of weeks 1 and 3 are true before their walks begin.
+fn is_line_due(story: Story, now: Time) -> Bool {
+  match now.week {
+    1 | 3 => true
+    2 => story.has_met(:cello, now)
+    4 => story.strain(now) == 1.0
+    5 => story.lessons.any(lesson => now.since(lesson.time()) >= 0)
+    6 => Sound.all.all(sound => sound == :whistle or story.settled(sound, now) == 1.0)
+    else => now.tick >= last_line_tick
+  }
+}
+
+// A line fades in by how long it has been due. Once due, it stays so for the rest of its walk.
+fn line_shown(story: Story, now: Time) -> F64 {
+  var ticks_due = 0
+  while ticks_due < fade_ticks
+      and is_line_due(story, Time { ..now, tick: now.tick - ticks_due - 1 }) {
+    ticks_due += 1
+  }
+
+  shapes.ease(F64(ticks_due) / F64(fade_ticks))
+}
 
 pub fn draw(edit canvas: Picture, story: Story, now: Time) {
   canvas.fill(shapes.box(0.0, top, width, F64(street.rows) - top), palette.paper)
   (title, line) = words(now.week)
   canvas.fill(lettering.write(title, point(2.0, top + 1.1), 1.0), 0xc4566a)
-  shown = if now.week == walk.weeks {
-    shapes.ease((F64(now.tick) - last_line_tick) / 18.0)
-  } else {
-    1.0
-  }
-
-  canvas.fill(lettering.write(line, point(14.5, top + 1.1), 1.0), palette.ink, shown)
+  canvas.fill(
+    lettering.write(line, point(14.5, top + 1.1), 1.0),
+    palette.ink,
+    line_shown(story, now),
+  )
 
   for i, sound in Sound.all {
     center = point(width - 3.0 - F64(Sound.all.size - 1 - i) * 2.5, top + 1.6)

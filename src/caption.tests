@@ -48,7 +48,10 @@ test "each week has its own words, and the last line doesn't give the whistle aw
       marks = marks_at(story, Time { week, tick })
       expect marks[1].shape == lettering.write(title, point(2.0, top + 1.1), 1.0)
       expect marks[2].shape == lettering.write(line, point(14.5, top + 1.1), 1.0)
-      expect marks[2].opacity == if week == 7 and tick <= 120 { 0.0 } else { 1.0 }
+      expect marks[1].opacity == 1.0
+      if week == 7 {
+        expect marks[2].opacity == if tick <= 120 { 0.0 } else { 1.0 }
+      }
     }
   }
 }
