@@ -127,3 +127,21 @@ test "he whistles the tune that the thread rises and falls with" {
     expect semitones_up.is_near(F64(sounds.whistled_at(note.arrival.note.tick)), 0.4)
   }
 }
+
+// The amplitude of one note, played alone.
+fn loudness(story: Story, note: Heard) -> F64 {
+  var samples = List.filled(walk.ticks * samples_per_tick, 0.0)
+  play(edit samples, story, note)
+  power(samples).sqrt()
+}
+
+test "the sparrows' note at frame 997 is no louder for her strain, since they have settled" {
+  story = Story.tell()
+  now = Time.of_frame(997)
+  note = story.heard.first_where(heard => heard.sound() == :sparrows and heard.time() == now)
+    else panic("she hears them then")
+  calm = hearing_only(story, heard => heard.sound() == :sparrows)
+  expect story.settled(:sparrows, now) == 1.0 and calm.settled(:sparrows, now) == 1.0
+  expect story.strain(now) > 0.7 and calm.strain(now) == 0.0
+  expect loudness(story, note) / loudness(calm, note) == 1.0
+}
