@@ -1,4 +1,4 @@
-import ./story { hearing_only }
+import ./story { hearing_only, unstrained }
 
 fn power(samples: [F64]) -> F64 { samples.sum(sample => sample * sample) }
 
@@ -144,4 +144,23 @@ test "the sparrows' note at frame 997 is no louder for her strain, since they ha
   expect story.settled(:sparrows, now) == 1.0 and calm.settled(:sparrows, now) == 1.0
   expect story.strain(now) > 0.7 and calm.strain(now) == 0.0
   expect loudness(story, note) / loudness(calm, note) == 1.0
+}
+
+test "strain lifts each note only by the share of its sound that she hasn't yet learned" {
+  set_time_limit(120s)
+  sound = each(Sound.all)
+  story = Story.tell()
+  calm = unstrained(story, sound)
+  for note in calm.heard {
+    now = note.time()
+    unlearned = if story.lesson(sound) is some(lesson) {
+      1.0 - F64(now.since(lesson.time()).clamp(0, 30)) / 30.0
+    } else {
+      1.0
+    }
+
+    // Full strain makes an unfamiliar sound two and a half times as loud.
+    lift = 1.0 + 1.5 * story.strain(now) * unlearned
+    expect loudness(story, note).is_near(loudness(calm, note) * lift, 0.000001)
+  }
 }

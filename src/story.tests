@@ -7,6 +7,20 @@ pub fn hearing_only(story: Story, keep: fn(Heard) -> Bool) -> Story {
   Story { street: story.street, lessons: learn(heard), heard }
 }
 
+// One sound, heard and learned just as in the story, but with no others to put her under strain.
+pub fn unstrained(story: Story, sound: Sound) -> Story {
+  Story {
+    street: story.street,
+    heard: story.heard.filter(note => note.sound() == sound),
+    lessons: story.lessons.filter(note => note.sound() == sound),
+  }
+}
+
+test "one sound alone is no strain" {
+  story = unstrained(Story.tell(), each(Sound.all))
+  expect walk.frames(none, 1).all(frame => story.strain(Time.of_frame(frame)) == 0.0)
+}
+
 test "it's calm, then far too much, and then calm again" {
   story = Story.tell()
   for tick in 0..walk.ticks {
