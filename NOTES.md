@@ -1,7 +1,7 @@
 # Notes
 
 ## Open questions
-- In the soundtrack her strain lifts the sounds that she has learned too, by up to 2.2 times early in week 5. In the picture it leaves them alone. Should the soundtrack do the same?
+None.
 
 ## Rules that must always hold
 1. Every sound is being made from the first frame, his whistling too. Only her hearing changes: every walk has exactly the same sounds.
@@ -11,6 +11,7 @@
 5. It gets far too much before it gets tidy. She only learns a sound that she has heard, and then it stays on its own doorway.
 6. The whistle comes last, and nothing else in the film is yellow.
 7. No caption says a thing before it's true.
+8. Once she has learned a sound, her strain makes it neither wilder nor louder.
 
 ## Other rules
 - The aid is adjusted before weeks 2, 3, 4 and 7. In weeks 5 and 6 only she changes.
@@ -18,7 +19,8 @@
 - Spring comes on over the weeks, in the sky and the trees. "Only her hearing changes" is about the sounds.
 - The street has been going for five seconds when a walk begins, so its first frame already has blooms. The diary counts the notes of those seconds too.
 - The dots on the ground retrace a low or middle note's wave front, slowed down, after she has heard it. They stop once she has learned the sound.
-- Her strain grows with the sounds that she has met and not yet learned. It makes unlearned sounds larger and wilder, and every sound louder. A sound is quieter once she has learned it.
+- Her strain grows with the sounds that she has met and not yet learned. It makes a sound larger, wilder and louder by the share of it that she hasn't yet learned: fully before the lesson, by half as much halfway through, and not at all afterwards. A sound is quieter once she has learned it.
+- A note's volume is set as it reaches her, and doesn't change if a lesson ends while it rings.
 - From week 5 she learns whichever unfamiliar sound she hears next, and each takes two and a half seconds. A lesson can run on into the next walk, and the diary then lists it there.
 - The buses settle on the depot, the sparrows on the house with the nest and the bicycle on the cycle shop. The whistle settles nowhere, and stays beside her.
 - A learned sound still blooms at its source, but small. Its doorway keeps its pattern even when she can't hear it, and the pattern swells when she does.

@@ -56,6 +56,7 @@ Nothing is left to chance, so a test of every note or every frame covers all tha
 - The caption's row shows a sound from the frame that she first hears it.
 - No caption says a thing before it's true, and each then fades in and stays.
 - No shape but the whistle's is yellow, or has a color that could mix to yellow at an edge.
+- Her strain makes a note louder only by the share of its sound that she hasn't yet learned.
 - The saved soundtrack has every note that she hears during a walk, with the walks in order.
 
 These are tested on samples:

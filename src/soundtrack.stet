@@ -55,8 +55,8 @@ fn play(edit samples: List<F64>, story: Story, heard: Heard) {
   sound = heard.sound()
   tone = timbre(sound)
   tameness = story.settled(sound, heard.time())
-  volume = tone.volume * heard.clarity() * (1.0 + story.strain(heard.time()) * 1.5)
-    * (1.0 - tameness * 0.65)
+  wildness = story.strain(heard.time()) * (1.0 - tameness)
+  volume = tone.volume * heard.clarity() * (1.0 + wildness * 1.5) * (1.0 - tameness * 0.65)
   hertz = tone.hertz * (F64(semitones(heard.arrival.note)) / 12.0).exp2()
   start = heard.arrival.tick * samples_per_tick
   length = tone.ticks * samples_per_tick
