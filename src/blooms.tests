@@ -3,6 +3,19 @@ import ./picture { Mark }
 import ./story { hearing_only }
 import ./walk { Week }
 
+// A bus's note as it's drawn in one frame.
+pub data Disc { note: sounds.Note, marks: List<Mark>, center: Point, radius: F64 }
+
+pub fn discs_at(story: Story, now: Time) -> List<Disc> {
+  blooms_at(story, now).filter(bloom => bloom.heard.sound() == :buses).map(bloom => {
+    var canvas = Picture {}
+    bloom.roll(edit canvas)
+    rim = canvas.marks[0].shape.outlines[0]
+    center = middle(rim)
+    Disc { note: bloom.heard.arrival.note, center, radius: (rim[0] - center).length(), marks: canvas.marks }
+  })
+}
+
 test "only a note that she has heard blooms, and it opens on the tick that it reaches her" {
   story = Story.tell()
   for frame in 0..walk.weeks * walk.ticks {

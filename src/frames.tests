@@ -1,5 +1,7 @@
 // These tests look only at the pixels of finished frames, as a viewer does.
+import ./blooms
 import ./film
+import ./houses
 import ./motifs
 import ./palette
 import ./picture
@@ -131,4 +133,23 @@ test "her face is clear as she passes a doorway where a sound is settling" {
   expect 0.95 < story.settled(:sparrows, now) < 1.0
   expect 1.5 < face.x - House.nest.door().x < 3.0
   expect painted_by_hearing(story, now).count(pixel => (pixel.place - face).length() < 0.35) == 0
+}
+
+test "no house of the lower terrace shows through the top of a disc on the near road" {
+  story = Story.tell()
+  now = Time.of_frame(each(800, 1010))
+  var terrace = picture.Picture {}
+  for house in [House.home, :nest, :cycle_shop] { houses.draw(edit terrace, house) }
+  bare = street_pixels(raster.paint(terrace, width, 540, pixels_per_cell))
+  discs = blooms.discs_at(story, now).filter(disc => disc.center.y > 35.0)
+  var over_houses = 0, cut_off = 0
+  for i, pixel in street_pixels(film.frame(story, now, width)) {
+    if bare[i].color == 0 { continue }
+    if not discs.any(disc => (pixel.place - disc.center).length() < disc.radius - 0.3) { continue }
+    over_houses += 1
+    if pixel.color == bare[i].color { cut_off += 1 }
+  }
+
+  expect over_houses > 100
+  expect cut_off == 0
 }
