@@ -180,9 +180,126 @@ fn maker_of(sound: Sound, voice: Int, tick: Int) -> Prop {
   place = sound.source(voice, F64(tick))
   beat = tick - sound.delay(voice)
   match sound {
-    :buses => prop(0.0, (edit part) => buses.draw(edit part, Bus.all[voice], F64(tick)))
+    :buses => prop(place.y, (edit part) => buses.draw(edit part, Bus.all[voice], F64(tick)))
     :whistle => figure(place, 1.0, (edit part) => people.draw_him(edit part, F64(tick)))
     else => figure(place, -1.0, (edit part) => people.draw_maker(edit part, sound, beat))
+  }
+}
+
+// The couple, the buses, the neighbors and the trees, each with the row that it stands on.
+fn figures(story: Story, now: Time) -> List<Prop> {
+  tick = F64(now.tick)
+  pose = her_pose(story, now)
+  facing = if pose == :turned { -1.0 } else { 1.0 }
+  her = figure(walk.her_place(tick), facing, (edit part) => people.draw_her(edit part, tick, pose))
+  makers = Sound.all.flat_map(
+    sound => List.filled_by(sound.voices(), voice => maker_of(sound, voice, now.tick))
+  )
+  trees =
+    scenery.trees.map(tree => prop(tree.foot.y, (edit part) => tree.draw(edit part, now.week)))
+  trees + makers + [her]
+}
+
+fn house_fronts() -> List<Prop> {
+  House.all.map(house => prop(house.door().y, (edit part) => houses.draw(edit part, house)))
+}
+
+// What she has learned so far, on the houses' walls.
+fn wall_patterns(story: Story, now: Time) -> List<Prop> {
+  Sound.all
+    .filter_map(sound => sound.doorway.map(house => Prop {
+      foot: house.door().y,
+      drawing: doorways.draw(story, sound, now).on_wall,
+    }))
+    .filter(pattern => not pattern.drawing.marks.is_empty())
+}
+
+// A drawing with a later turn hides one with an earlier.
+fn turn_of(marks: [Mark], drawing: [Mark]) -> Int {
+  find_drawing(marks, drawing) else panic("a part of the scene is missing")
+}
+
+// Whether any edge of a drawing comes inside a disc.
+fn reaches_into(drawing: Picture, disc: blooms.Disc) -> Bool {
+  for outline in drawing.marks.flat_map(mark => mark.shape.outlines) {
+    for i, from in outline {
+      edge = outline[(i + 1) % outline.size] - from
+      length = edge.dot(edge)
+      along = if length > 0.0 {
+        ((disc.center - from).dot(edge) / length).clamp(0.0, 1.0)
+      } else {
+        0.0
+      }
+
+      if (from + edge * along - disc.center).length() < disc.radius { return true }
+    }
+  }
+
+  false
+}
+
+test "a disc is in front of the houses behind it, and keeps to one side of each house all its life" {
+  set_time_limit(120s)
+  week: Week = each(1..=7)
+  story = Story.tell()
+  var was_in_front = Map<(sounds.Note, Int), Bool>()
+  for tick in 0..walk.ticks {
+    now = Time { week, tick }
+    marks = scene(story, now).marks
+    walls = (house_fronts() + wall_patterns(story, now)).map(
+      wall => (wall.foot, turn_of(marks, wall.drawing.marks))
+    )
+    for disc in blooms.discs_at(story, now) {
+      turn = turn_of(marks, disc.marks)
+
+      // A disc's middle is 1.2 cells above the road that it rolls on.
+      row = disc.center.y + 1.2
+      for (front, wall_turn) in walls {
+        is_in_front = turn > wall_turn
+        if row > front { expect is_in_front }
+
+        // The far road is behind the lower terrace, whose houses are ten cells deep.
+        if row < front - 10.0 { expect not is_in_front }
+        expect was_in_front.get_or_insert((disc.note, front.to_int_clamped()), is_in_front)
+          == is_in_front
+      }
+    }
+  }
+}
+
+test "a disc in front of the lower terrace hides none of the couple, buses, neighbors or trees" {
+  set_time_limit(120s)
+  week: Week = each(1..=7)
+  story = Story.tell()
+  for tick in 0..walk.ticks {
+    now = Time { week, tick }
+    marks = scene(story, now).marks
+    terrace = house_fronts().last() else panic("there are houses")
+    standing = figures(story, now)
+    for disc in blooms.discs_at(story, now) {
+      turn = turn_of(marks, disc.marks)
+      if turn < turn_of(marks, terrace.drawing.marks) { continue }
+      for part in standing {
+        expect turn_of(marks, part.drawing.marks) > turn or not reaches_into(part.drawing, disc)
+      }
+    }
+  }
+}
+
+fn painted(parts: [Prop]) -> Image {
+  raster.paint(Picture { marks: parts.flat_map(part => part.drawing.marks) }, 384, 216, 4.0)
+}
+
+test "among the houses and all that stands around them, the nearer hides the further" {
+  set_time_limit(120s)
+  story = Story.tell()
+  for tick in 0..walk.ticks {
+    now = Time { week: 6, tick }
+    marks = scene(story, now).marks
+    parts = house_fronts() + wall_patterns(story, now) + figures(story, now)
+    looks_right = painted(parts.sorted_by(part => turn_of(marks, part.drawing.marks)))
+      == painted(parts.sorted_by(part => part.foot))
+    expect looks_right
   }
 }
 
