@@ -12,6 +12,7 @@ None.
 6. The whistle comes last, and nothing else in the film is yellow.
 7. No caption says a thing before it's true.
 8. Once she has learned a sound, her strain makes it neither wilder nor louder.
+9. No house cuts into a disc on the near road.
 
 ## Other rules
 - The aid is adjusted before weeks 2, 3, 4 and 7. In weeks 5 and 6 only she changes.
@@ -25,7 +26,8 @@ None.
 - The buses settle on the depot, the sparrows on the house with the nest and the bicycle on the cycle shop. The whistle settles nowhere, and stays beside her.
 - A learned sound still blooms at its source, but small. Its doorway keeps its pattern even when she can't hear it, and the pattern swells when she does.
 - A high sound fades quickly with each cell of houses on the straight line to her, so a faint one is lost sooner than a loud one.
-- The buses' discs pass behind the lower terrace on every side of it, so its houses can cut the top off a large disc on the near road.
+- A disc on the near road is in front of the lower terrace and its patterns, but behind the couple, the buses, the neighbors and the trees. One on the far road passes behind that terrace.
+- A disc keeps to one side of a house all its life. At the terrace's ends it's in front if the bus made its note nearer than the terrace's doors, and otherwise behind. Where the two kinds overlap, the near one is on top.
 - The line beside the week's name is blank until its moment, then fades in over 18 frames and stays. Week 2's waits until she first hears the cello, week 4's until her strain is full, week 5's until her first lesson begins, and week 6's until every sound but the whistle has settled. Week 7's waits for 150 frames. Those of weeks 1 and 3 show from the first frame.
 - Only houses block sound. Trees, buses and people don't.
 - Nothing is left to chance: a frame is the same on every run.

@@ -52,6 +52,7 @@ Nothing is left to chance, so a test of every note or every frame covers all tha
 - Each frame has the same street as it would if she heard nothing, but for her wince and the camera's tremble. All her blooms, the doorways and the caption are added to that.
 - It becomes too much in the fourth week. Then every sound but the whistle is learned, and stays on its own doorway.
 - While she learns a sound, what has reached the doorway is behind whoever stands in front of it.
+- No house or pattern cuts into a disc on the near road, and such a disc hides none of the couple, the buses, the neighbors or the trees. Discs on the far road pass behind the lower terrace, and no disc changes sides.
 - The diary has a sound as learned in the week that it settles.
 - The caption's row shows a sound from the frame that she first hears it.
 - No caption says a thing before it's true, and each then fades in and stays.

@@ -54,11 +54,12 @@ fn blooms_at(story: Story, now: Time) -> List<Bloom> {
   })
 }
 
-// The three layers of sound in a frame. Ripples lie on the ground, the buses' discs roll between
-// the terraces, and all the smaller shapes fly in front.
+// The layers of sound in a frame. Ripples lie on the ground, the buses' discs roll on the far or
+// the near side of the lower terrace, and all the smaller shapes fly in front.
 pub data Layers {
   ripples: Picture = Picture {},
-  discs: Picture = Picture {},
+  far_discs: Picture = Picture {},
+  near_discs: Picture = Picture {},
   front: Picture = Picture {},
 }
 
@@ -71,7 +72,9 @@ pub fn draw(story: Story, now: Time) -> Layers {
     }
 
     match note.sound {
-      :buses => bloom.roll(edit layers.discs)
+      // A disc keeps to the side where its note was made, so it never jumps across a house.
+      :buses if note.source().y > street.House.home.door().y => bloom.roll(edit layers.near_discs)
+      :buses => bloom.roll(edit layers.far_discs)
       :chain => bloom.zigzag(edit layers.front)
       :whistle => bloom.thread(edit layers.front, now)
       else => bloom.scatter(edit layers.front)

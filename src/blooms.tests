@@ -12,7 +12,12 @@ pub fn discs_at(story: Story, now: Time) -> List<Disc> {
     bloom.roll(edit canvas)
     rim = canvas.marks[0].shape.outlines[0]
     center = middle(rim)
-    Disc { note: bloom.heard.arrival.note, center, radius: (rim[0] - center).length(), marks: canvas.marks }
+    Disc {
+      note: bloom.heard.arrival.note,
+      center,
+      radius: (rim[0] - center).length(),
+      marks: canvas.marks,
+    }
   })
 }
 
@@ -64,10 +69,12 @@ test "the fourth week has far more in the air than the second or the sixth" {
   expect counts[1] > 500 and counts[1] > 5 * max(counts[0], counts[2])
 }
 
+fn Layers.disc_marks(self) -> List<Mark> { @far_discs.marks + @near_discs.marks }
+
 // The shapes of one sound, without its ripples.
 fn marks_of(story: Story, sound: Sound, now: Time) -> List<Mark> {
   layers = draw(hearing_only(story, heard => heard.sound() == sound), now)
-  layers.discs.marks + layers.front.marks
+  layers.disc_marks() + layers.front.marks
 }
 
 test "a sound that scatters keeps its own shape and colors, however wild or tame" {
@@ -115,7 +122,7 @@ test "a bus's note is a big slow disc, which rolls along the road and around a c
   for note in story.heard.filter(heard => heard.week == 1) {
     alone = hearing_only(story, heard => heard == note)
     discs = [20, 30, 40].map(
-      age => draw(alone, Time { week: 1, tick: note.arrival.tick + age }).discs.marks[0].shape
+      age => draw(alone, Time { week: 1, tick: note.arrival.tick + age }).disc_marks()[0].shape
     )
     expect discs.all(one => figure_of(one) == :disc and span(one) > 7.0)
     places = discs.map(one => middle(one.outlines[0]))
@@ -146,7 +153,7 @@ fn widest(story: Story, sound: Sound, week: Week) -> F64 {
   var most = 0.0
   for tick in 100..walk.ticks by 9 {
     layers = draw(alone, Time { week, tick })
-    for mark in layers.discs.marks + layers.front.marks { most = max(most, span(mark.shape)) }
+    for mark in layers.disc_marks() + layers.front.marks { most = max(most, span(mark.shape)) }
   }
 
   most

@@ -42,11 +42,16 @@ fn her_pose(story: Story, now: Time) -> people.Pose {
   if now.week == walk.weeks and walk.progress(F64(now.tick)) == 1.0 { :turned } else { :walking }
 }
 
+// The lower terrace hides nothing on this side of the far road, so it's painted as if it stood at
+// that road's curb. Then a disc can come after its houses, but before the trees and people that
+// stand beside them.
+fn foot_of(house: House) -> F64 { min(house.door().y, street.far_road_curb) }
+
 fn props(story: Story, now: Time) -> List<Prop> {
   tick = F64(now.tick)
   var standing = List<Prop>()
   for house in House.all {
-    standing.push(prop(house.door().y, (edit part) => houses.draw(edit part, house)))
+    standing.push(prop(foot_of(house), (edit part) => houses.draw(edit part, house)))
   }
 
   for tree in scenery.trees {
@@ -60,7 +65,7 @@ fn props(story: Story, now: Time) -> List<Prop> {
   for sound in Sound.all {
     if sound.doorway is some(house) {
       pattern = doorways.draw(story, sound, now)
-      standing.push(Prop { foot: house.door().y + 0.05, drawing: pattern.on_wall })
+      standing.push(Prop { foot: foot_of(house) + 0.05, drawing: pattern.on_wall })
 
       // Shapes that are still on their way fly over everything.
       standing.push(Prop { foot: F64.infinity(), drawing: pattern.in_air })
@@ -93,9 +98,11 @@ fn scene(story: Story, now: Time) -> Picture {
   scenery.draw_ground(edit canvas, now)
   canvas.marks.append(sound.ripples.marks)
 
-  // The discs pass in front of the upper terrace, but behind the couple and all else.
+  // The far discs come just after the upper terrace and its patterns, and the near ones just after
+  // the lower. So both pass behind the couple, the buses and the neighbors.
   var standing = props(story, now)
-  standing.push(Prop { foot: F64(street.top_row) + 0.1, drawing: sound.discs })
+  standing.push(Prop { foot: F64(street.top_row) + 0.1, drawing: sound.far_discs })
+  standing.push(Prop { foot: street.far_road_curb + 0.1, drawing: sound.near_discs })
   standing.sort_by(part => part.foot)
   for part in take standing { canvas.marks.append(part.drawing.marks) }
   canvas.marks.append(sound.front.marks)

@@ -95,7 +95,7 @@ fn heard_layers(story: Story, now: Time) -> List<Picture> {
   patterns = Sound.all.map(one => doorways.draw(story, one, now))
   patterns.map(pattern => pattern.on_wall)
     + patterns.map(pattern => pattern.in_air)
-    + [sound.ripples, sound.discs, sound.front]
+    + [sound.ripples, sound.far_discs, sound.near_discs, sound.front]
 }
 
 test "every scene is the street that she'd see if she heard nothing, and all that she hears" {

@@ -65,8 +65,8 @@ fn draw_road(edit canvas: Picture) {
     here = street.on_route(distance)
     inward =
       (street.on_route(distance + 0.1) - street.on_route(distance - 0.1)).perpendicular() * 5.0
-    outer.push(here - inward * 2.6)
-    inner.push(here + inward * 2.6)
+    outer.push(here - inward * street.road_half_width)
+    inner.push(here + inward * street.road_half_width)
   }
 
   canvas.fill(shapes.Shape { outlines: [outer, inner.reversed()] }, palette.road)

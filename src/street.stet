@@ -84,7 +84,11 @@ const open_cells: List<Bool> = List.filled_by(columns * rows, index => {
 // from the top left.
 const corners = [point(11.0, 26.0), point(85.0, 26.0), point(85.0, 37.0), point(11.0, 37.0)]
 const corner_radius = 5.0
+pub const road_half_width = 2.6
 pub const route_length = 2.0 * (74.0 + 11.0 + pi * corner_radius)
+
+// The row of the curb between the far road and the lower terrace.
+pub const far_road_curb = corners[0].y - corner_radius + road_half_width
 
 // The point that lies a distance clockwise along the bus route.
 pub fn on_route(distance: F64) -> Point {
