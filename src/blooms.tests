@@ -1,6 +1,6 @@
 import ./motifs { figure_of, middle, span }
 import ./picture { Mark }
-import ./story { hearing_only }
+import ./story { hearing_only, unstrained }
 import ./walk { Week }
 
 // A bus's note as it's drawn in one frame.
@@ -185,6 +185,46 @@ test "a learned sound still blooms, but small, and makes no more ripples" {
   for tick in 0..walk.ticks by 9 {
     expect not draw(story, Time { week: 1, tick }).ripples.marks.is_empty()
     expect draw(story, Time { week: 7, tick }).ripples.marks.is_empty()
+  }
+}
+
+// All that's drawn for one sound's notes at one moment, with all the strain that she's under then.
+fn drawn_in_story(story: Story, sound: Sound, now: Time) -> List<Mark> {
+  var canvas = Picture {}
+  for bloom in blooms_at(story, now).filter(bloom => bloom.heard.sound() == sound) {
+    match sound {
+      :buses => bloom.roll(edit canvas)
+      :chain => bloom.zigzag(edit canvas)
+      else => bloom.scatter(edit canvas)
+    }
+  }
+
+  canvas.marks
+}
+
+test "in frame 1010 the learned sparrows are as small and few as under no strain" {
+  story = Story.tell()
+  now = Time.of_frame(1010)
+  expect story.settled(:sparrows, now) == 1.0 and story.strain(now) > 0.6
+  calm = draw(unstrained(story, :sparrows), now).front.marks
+  birds = draw(story, now).front.marks.filter(mark => figure_of(mark.shape) == :triangle)
+  expect birds.size > 0 and birds.size == calm.size
+  expect birds == calm
+}
+
+test "strain changes a sound's blooms until she has learned it, and never afterwards" {
+  set_time_limit(120s)
+  sound = each(Sound.all.filter(sound => sound != :whistle))
+  story = Story.tell()
+  calm = unstrained(story, sound)
+  for frame in 0..walk.weeks * walk.ticks {
+    now = Time.of_frame(frame)
+    is_left_alone = drawn_in_story(story, sound, now) == drawn_in_story(calm, sound, now)
+    if story.settled(sound, now) == 1.0 or story.strain(now) == 0.0 {
+      expect is_left_alone
+    } else if not blooms_at(calm, now).is_empty() {
+      expect not is_left_alone
+    }
   }
 }
 
