@@ -1,3 +1,4 @@
+import ./spread
 import ./story { hearing_only, unstrained }
 
 fn power(samples: [F64]) -> F64 { samples.sum(sample => sample * sample) }
@@ -163,4 +164,39 @@ test "strain lifts each note only by the share of its sound that she hasn't yet 
     lift = 1.0 + 1.5 * story.strain(now) * unlearned
     expect loudness(story, note).is_near(loudness(calm, note) * lift, 0.000001)
   }
+}
+
+test "the saved bell is louder at frame 356, in the square, than at 243, behind the terrace" {
+  set_time_limit(120s)
+  moments = [Time.of_frame(243), Time.of_frame(356)]
+  story = hearing_only(Story.tell(), heard => heard.sound() == :bell and moments.has(heard.time()))
+  expect story.heard.size == 2
+  track = saved(story)
+
+  // Each is measured for a second from four frames in, since the walk is fading in until frame 247.
+  [faint, clear] = [247, 360].map(frame => {
+    start = frame * track.per_second / 12
+    power(track.samples[start..start + track.per_second])
+  }) else panic("there are two")
+
+  expect clear > 1.5 * faint
+}
+
+test "a note that she hears clearly is louder than one that she only just hears" {
+  sound = each(Sound.all)
+  story = Story.tell()
+  note = story.heard.first_where(heard => heard.sound() == sound and heard.arrival.tick >= 0)
+    else panic("she hears every sound")
+
+  // The same note, from right beside her out to as far as she can hear it.
+  ways = List
+    .filled_by(20, i => spread.Way { length: i * 100, detour: 0, blocked: 0 })
+    .filter(way => hearing.hears(note.week, sound, way))
+  levels = ways.map(way => loudness(story, Heard {
+    ..note,
+    arrival: sounds.Arrival { ..note.arrival, way },
+  }))
+
+  expect levels.reversed().is_sorted()
+  expect levels[0] > 1.1 * levels[levels.size - 1]
 }
