@@ -51,13 +51,13 @@ Nothing is left to chance, so a test of every note or every frame covers all tha
 - A note starts to bloom in the frame that she hears it.
 - Each frame has the same street as it would if she heard nothing, but for her wince and the camera's tremble. All her blooms, the doorways and the caption are added to that.
 - It becomes too much in the fourth week. Then every sound but the whistle is learned, and stays on its own doorway.
-- While she learns a sound, what has reached the doorway is behind whoever stands in front of it.
+- While she learns a sound, its shapes fly to the doorway from where she heard the note. What has reached the doorway is behind whoever stands in front of it.
 - No house or pattern cuts into a disc on the near road, and such a disc hides none of the couple, the buses, the neighbors or the trees. Discs on the far road pass behind the lower terrace, and no disc changes sides.
 - The diary has a sound as learned in the week that it settles.
 - The caption's row shows a sound from the frame that she first hears it.
 - No caption says a thing before it's true, and each then fades in and stays.
 - No shape but the whistle's is yellow, or has a color that could mix to yellow at an edge.
-- Her strain makes a note louder only by the share of its sound that she hasn't yet learned.
+- Her strain makes a note louder only by the share of its sound that she hasn't yet learned, and leaves a learned sound's blooms alone.
 - The saved soundtrack has every note that she hears during a walk, with the walks in order.
 
 These are tested on samples:
@@ -65,7 +65,7 @@ These are tested on samples:
 - Whoever makes a sound is there in every walk, from the first frame.
 - The shapes are discs, triangles, a zigzag, confetti and a thread of dots, as the spec says, and each adjustment admits smaller ones. Ripples bend around the houses.
 - In the finished pixels, each sound opens at its source, the fourth week is crowded, and each pattern is on its own doorway.
-- In the WAV file, a note of each sound begins in the frame that it blooms, at about its pitch.
+- In the WAV file, a note of each sound begins in the frame that it blooms, at about its pitch. A note that she hears clearly is louder than one that she only just hears.
 - The painter, the commands, and the PPM and WAV formats.
 
 No test can say whether the street is beautiful. The soundtrack's levels have been measured, but nobody has listened to it.
