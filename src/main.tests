@@ -34,6 +34,29 @@ test "the diary goes from the buses to the whistle" with scenarios {
   })
 }
 
+test "the diary tells each week in full" with scenarios {
+  expected = """
+    Week 1: she hears 30 of the 900 notes that come her way.
+      New: buses.
+    Week 2: she hears 86 of the 900 notes that come her way.
+      New: bell, cello, dog.
+    Week 3: she hears 316 of the 900 notes that come her way.
+      New: hammer, sparrows, chain.
+    Week 4: she hears 539 of the 900 notes that come her way.
+      New: cups, scissors, watering can, paper bag.
+      It's far too much.
+    Week 5: she hears 539 of the 900 notes that come her way.
+      Learned: sparrows, dog, watering can, cups, chain, buses, paper bag.
+    Week 6: she hears 539 of the 900 notes that come her way.
+      Learned: cello, hammer, bell, scissors.
+    Week 7: she hears 690 of the 900 notes that come her way.
+      New: whistle.
+    """
+  with_tool(() => {
+    expect run_command("diary") == CommandResult { stdout: "{expected}\n" }
+  })
+}
+
 test "film saves the chosen frames, each as frame would paint it" with scenarios {
   with_tool(() => {
     expect run_command("film out/walk --week 4 --every 100 --width 64") == CommandResult {}
@@ -72,6 +95,18 @@ test "frame saves the moment that its number names" with scenarios {
   with_tool(() => {
     expect run_command("frame {number} --width 96 -o a.ppm") == CommandResult {}
     expect read_file_bytes("a.ppm") == expected
+  })
+}
+
+test "frame saves the pictures whose captions, discs and lessons the other tests look at"
+    with scenarios {
+  set_time_limit(120s)
+  number: Frame = each(280, 309, 800, 1010, 1100, 1319)
+  expected = film.frame(Story.tell(), Time.of_frame(number), 960).to_ppm()
+  with_tool(() => {
+    expect run_command("frame {number} -o a.ppm") == CommandResult {}
+    is_same = read_file_bytes("a.ppm") == expected
+    expect is_same
   })
 }
 
