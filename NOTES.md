@@ -1,7 +1,8 @@
 # Notes
 
 ## Open questions
-None.
+- Should "Only the buses." wait for a bus? With a low level of 90 dB or more in week 1, she hears none until frame 11 or 30. The first walk is to have today's caption, which shows from the first frame, but rule 7 outranks that. So for just those fittings it waits.
+- Does rule 3 ask that she hears a bus from around a corner? It's read as a rule about how sound travels, which no fitting changes. A fitting whose low level stays above 82 dB is accepted, though every bus that has come two cells out of its way is then too faint for her.
 
 ## Rules that must always hold
 1. Every sound is being made from the first frame, his whistling too. Only her hearing changes: every walk has exactly the same sounds.
@@ -13,24 +14,34 @@ None.
 7. No caption says a thing before it's true.
 8. Once she has learned a sound, her strain makes it neither wilder nor louder.
 9. No house cuts into a disc on the near road.
+10. Changing a later week's setting never changes an earlier walk's frames, or its lines in the diary.
+11. Every fitting that's accepted keeps all of these rules.
+12. Giving back what `aid` prints changes no byte of any output.
 
 ## Other rules
-- The aid is adjusted before weeks 2, 3, 4 and 7. In weeks 5 and 6 only she changes.
-- The small daily surprises are silent.
-- Spring comes on over the weeks, in the sky and the trees. "Only her hearing changes" is about the sounds.
+- In the usual fitting the aid is adjusted before weeks 2, 3, 4 and 7. In weeks 5 and 6 only she changes.
+- A fitting's numbers are plain digits, with no sign. Its lines may end in CR LF, it may begin with a byte-order mark, and a comment may hold any bytes.
+- `aid` prints every line of the fitting, even one that changes nothing, and none of its comments.
+- A sound has settled before the last walk only if the diary lists it as learned in an earlier week.
+- The small daily surprises are silent. The last walk has the snail, and the others take the other six in turn, starting over in week 7.
+- Spring comes on in the sky and the trees by the week's number, and stays as it is after week 7. "Only her hearing changes" is about the sounds.
 - The street has been going for five seconds when a walk begins, so its first frame already has blooms. The diary counts the notes of those seconds too.
 - The dots on the ground retrace a low or middle note's wave front, slowed down, after she has heard it. They stop once she has learned the sound.
 - Her strain grows with the sounds that she has met and not yet learned. It makes a sound larger, wilder and louder by the share of it that she hasn't yet learned: fully before the lesson, by half as much halfway through, and not at all afterwards. A sound is quieter once she has learned it.
 - A note is louder the more clearly she hears it. Its volume is set as it reaches her, and doesn't change if a lesson ends while it rings.
-- From week 5 she learns whichever unfamiliar sound she hears next, and each takes two and a half seconds, as its shapes fly to the doorway from where she heard the note. A lesson can run on into the next walk, and the diary then lists it there.
+- From the walk after the first that ends with her strain full, she learns whichever unfamiliar sound she hears next, and each takes two and a half seconds, as its shapes fly to the doorway from where she heard the note. A lesson can run on into the next walk, and the diary then lists it there.
 - The buses settle on the depot, the sparrows on the house with the nest and the bicycle on the cycle shop. The whistle settles nowhere, and stays beside her.
 - A learned sound still blooms at its source, but small. Its doorway keeps its pattern even when she can't hear it, and the pattern swells when she does.
 - A high sound fades quickly with each cell of houses on the straight line to her, so a faint one is lost sooner than a loud one.
 - A disc on the near road is in front of the lower terrace and its patterns, but behind the couple, the buses, the neighbors and the trees. One on the far road passes behind that terrace.
 - A disc keeps to one side of a house all its life. At the terrace's ends it's in front if the bus made its note nearer than the terrace's doors, and otherwise behind. Where the two kinds overlap, the near one is on top.
-- The line beside the week's name is blank until its moment, then fades in over 18 frames and stays. Week 2's waits until she first hears the cello, week 4's until her strain is full, week 5's until her first lesson begins, and week 6's until every sound but the whistle has settled. Week 7's waits for 150 frames. Those of weeks 1 and 3 show from the first frame.
+- The line beside the week's name is blank until its moment, then fades in over 18 frames and stays. The first walk's shows from the first frame if she has heard a bus by then, and otherwise waits for one. The last walk's waits for 150 frames.
+- Each walk between takes the first line that applies, and it waits until that happens in that walk: her strain first becomes full, the last street sound settles, a lesson begins, she first hears the sparrows, she first hears the cello. With none, only the week's name shows.
+- The aid's bars have one scale in every fitting. They stand still in the first walk, and grow over the first 18 frames of a walk whose setting is new.
+- Which moment of a walk is on the sheet goes by the walk's line, which may not have appeared by then.
+- The soundtrack has one gain for the whole film, so a later week's setting can change how loud an earlier walk is in the file.
 - Only houses block sound. Trees, buses and people don't.
 - Nothing is left to chance: a frame is the same on every run.
 - A width is from 16 to 7,680 pixels, and the height is 9/16 of it, rounded down.
 - `film` names each file by its frame's number, as in 0720.ppm. It makes the folder, replaces frames of the same name and leaves other files alone.
-- The exit code is 2 for a wrong command line, and 1 if something can't be saved. If the output pipe closes, it's 1 for `film` and `diary`, and 141 for the others.
+- The exit code is 2 for a wrong command line or a refused fitting, and 1 if something can't be read or saved. A frame or a week past the film's end is a wrong command line. If the output pipe closes, it's 1 for `film`, `diary`, `aid` and `chart`, and 141 for the others.
