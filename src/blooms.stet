@@ -41,7 +41,11 @@ fn blooms_at(story: Story, now: Time) -> List<Bloom> {
   claim every bloom in result {
     story.street.arrivals.has(bloom.heard.arrival)
       and bloom.heard.arrival.tick <= now.tick
-      and hearing.hears(now.week, bloom.heard.arrival.note.sound, bloom.heard.arrival.way)
+      and hearing.hears(
+        story.aid.setting(now.week),
+        bloom.heard.arrival.note.sound,
+        bloom.heard.arrival.way,
+      )
   }
 
   strain = story.strain(now)
@@ -119,7 +123,7 @@ fn Bloom.ripple(self, edit canvas: Picture, wave: Spread) {
     way = wave.way_to(cell) else continue
     nearness = 1.0 - (F64(way.length) / 10.0 - @spent * range).abs() / depth
     radius = largest * nearness * (1.0 - @spent).sqrt() * (1.0 - @tameness)
-    if radius > 0.04 and hearing.hears(@heard.week, sound, way) {
+    if radius > 0.04 and hearing.hears(@heard.setting, sound, way) {
       canvas.fill(disc(cell.center(), radius), color, 0.5)
     }
   }

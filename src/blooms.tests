@@ -25,13 +25,14 @@ test "only a note that she has heard blooms, and it opens on the tick that it re
   story = Story.tell()
   for frame in 0..walk.weeks * walk.ticks {
     now = Time.of_frame(frame)
+    setting = story.aid.setting(now.week)
     open = blooms_at(story, now).map(bloom => bloom.heard.arrival)
     for arrival in open {
-      expect arrival.tick <= now.tick and hearing.hears(now.week, arrival.note.sound, arrival.way)
+      expect arrival.tick <= now.tick and hearing.hears(setting, arrival.note.sound, arrival.way)
     }
 
     for arrival in story.street.arrivals {
-      if arrival.tick == now.tick and hearing.hears(now.week, arrival.note.sound, arrival.way) {
+      if arrival.tick == now.tick and hearing.hears(setting, arrival.note.sound, arrival.way) {
         expect open.has(arrival)
       }
     }
@@ -249,7 +250,7 @@ test "a ripple bends around the houses, and goes only where she could hear the n
       // In the first week she could hear only a bus.
       var early = Picture {}
       Bloom {
-        heard: Heard { ..heard, week: 1 },
+        heard: Heard { ..heard, week: 1, setting: story.aid.setting(1) },
         age: 1.0,
         spent,
         wildness: 0.0,

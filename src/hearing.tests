@@ -5,8 +5,10 @@ import ./street { Cell }
 // These are listed here, so that a slip in a sound's pitch doesn't change what's expected of it.
 fn is_high(sound: Sound) -> Bool { sound is not :buses | :bell | :cello | :dog }
 
+fn usual(week: Week) -> Setting { Fitting.usual().setting(week) }
+
 fn sounds_heard(week: Week, arrivals: [Arrival]) -> Text {
-  heard = listen(week, arrivals)
+  heard = listen(week, usual(week), arrivals)
   Sound.all
     .filter(sound => heard.any(note => note.sound() == sound))
     .map(sound => sound.name)
@@ -26,21 +28,22 @@ test "each adjustment lets in the next sounds of the real walk" {
 }
 
 test "from behind a terrace she hears the bell, but not the scissors" {
-  at_home = listen(7, Soundscape.simulate().arrivals).filter(heard => heard.arrival.tick < 30)
+  at_home =
+    listen(7, usual(7), Soundscape.simulate().arrivals).filter(heard => heard.arrival.tick < 30)
   expect at_home.any(heard => heard.sound() == :bell and heard.arrival.way.detour > 30)
   expect not at_home.any(heard => heard.sound() == :scissors)
 }
 
 test "in the first week she hears every note of the buses, even from around a corner" {
   arrivals = Soundscape.simulate().arrivals
-  heard = listen(1, arrivals)
+  heard = listen(1, usual(1), arrivals)
   expect heard.size == arrivals.count(arrival => arrival.note.sound == :buses)
   expect heard.any(note => note.arrival.way.detour >= 20)
 }
 
 test "in the last week she hears every note that he whistles" {
   arrivals = Soundscape.simulate().arrivals
-  expect listen(7, arrivals).count(heard => heard.sound() == :whistle) == 150
+  expect listen(7, usual(7), arrivals).count(heard => heard.sound() == :whistle) == 150
 }
 
 test "a terrace stops every high sound, and no low or middle one" {
@@ -48,7 +51,7 @@ test "a terrace stops every high sound, and no low or middle one" {
   for (column, is_behind_terrace) in [(14, true), (34, true), (50, false), (69, true), (81, true)] {
     wave = Spread.from(Cell { column, row: 24 })
     way = wave.way_to(Cell { column, row: 35 }) else panic("there's no way")
-    expect hears(7, sound, way) == not (is_behind_terrace and is_high(sound))
+    expect hears(usual(7), sound, way) == not (is_behind_terrace and is_high(sound))
   }
 }
 
@@ -59,9 +62,9 @@ test "on the real walk she hears a high note that's in sight, and none from arou
     sound = arrival.note.sound
     if not is_high(sound) { continue }
     (from, to) = sounds.ends_of(arrival)
-    if not spread.is_blocked(from, to) { expect hears(7, sound, arrival.way) }
+    if not spread.is_blocked(from, to) { expect hears(usual(7), sound, arrival.way) }
     if spread.string_length(from, to) - (to - from).length() > 1.2 {
-      for week in 1..=walk.weeks { expect not hears(week, sound, arrival.way) }
+      for week in 1..=walk.weeks { expect not hears(usual(week), sound, arrival.way) }
       lost.add(sound)
     }
   }
@@ -75,14 +78,16 @@ test "she doesn't hear the cobbler's hammer through the house next door" {
   arrival = Soundscape.simulate().arrivals
       .first_where(arrival => arrival.note.sound == :hammer and arrival.tick == 149)
     else panic("a note of the hammer reaches her then")
-  expect not hears(7, :hammer, arrival.way)
+  expect not hears(usual(7), :hammer, arrival.way)
 }
 
 test "on the real walk she hears no high note through three cells of houses" {
   for arrival in Soundscape.simulate().arrivals {
     (from, to) = sounds.ends_of(arrival)
     if is_high(arrival.note.sound) and spread.length_indoors(from, to) >= 3.0 {
-      for week in 1..=walk.weeks { expect not hears(week, arrival.note.sound, arrival.way) }
+      for week in 1..=walk.weeks {
+        expect not hears(usual(week), arrival.note.sound, arrival.way)
+      }
     }
   }
 }
@@ -98,7 +103,7 @@ test "wherever a high sound is made, she can't hear it through three cells of ho
     ear = Cell.at(walk.her_place(F64(tick)))
     way = wave.way_to(ear) else panic("there's no way")
     if spread.length_indoors(source.center(), ear.center()) >= 3.0 {
-      expect not Sound.all.any(sound => is_high(sound) and hears(7, sound, way))
+      expect not Sound.all.any(sound => is_high(sound) and hears(usual(7), sound, way))
     }
   }
 }

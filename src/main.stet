@@ -13,6 +13,7 @@ type Command =
   | sheet(Sheet)  // save eight frames that tell the story, as one PPM
   | sound(Track)  // save what she hears as a WAV, in time with the frames
   | diary         // print what she hears and learns in each week
+  | aid           // print how the aid is set in each week
 
 type Step = Int where it >= 1, "must be at least 1"
 
@@ -73,6 +74,7 @@ fn run(command: Command) {
     :sheet(sheet) => save(sheet.out, film.sheet(story, sheet.width).to_ppm())
     :sound(track) => save(track.out, soundtrack.to_wav(story))
     :diary => io.write_stdout(story.diary())
+    :aid => io.write_stdout(story.aid.to_text())
   }
 }
 

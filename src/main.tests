@@ -138,3 +138,17 @@ test "sound saves the soundtrack" with scenarios {
     expect is_same
   })
 }
+
+test "aid prints the usual fitting" with scenarios {
+  expected = """
+    # week low middle high highest
+    1 50 85 90 95
+    2 48 42 80 90
+    3 46 38 38 80
+    4 44 30 24 24
+    7 44 30 12 20
+    """
+  with_tool(() => {
+    expect run_command("aid") == CommandResult { stdout: "{expected}\n" }
+  })
+}

@@ -108,7 +108,7 @@ test "a note is louder when it's all too much, and quieter once she has learned 
     else panic("she hears the bell")
   powers = [2, 4, 7].map(week => {
     var samples = List.filled(walk.ticks * samples_per_tick, 0.0)
-    play(edit samples, story, Heard { ..note, week })
+    play(edit samples, story, Heard { ..note, week, setting: story.aid.setting(week) })
     power(samples)
   })
 
@@ -191,7 +191,7 @@ test "a note that she hears clearly is louder than one that she only just hears"
   // The same note, from right beside her out to as far as she can hear it.
   ways = List
     .filled_by(20, i => spread.Way { length: i * 100, detour: 0, blocked: 0 })
-    .filter(way => hearing.hears(note.week, sound, way))
+    .filter(way => hearing.hears(note.setting, sound, way))
   levels = ways.map(way => loudness(story, Heard {
     ..note,
     arrival: sounds.Arrival { ..note.arrival, way },

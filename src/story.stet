@@ -1,4 +1,5 @@
 // The seven walks: what she hears on each, when it's too much, and when she learns each sound.
+import ./fitting { Fitting }
 import ./hearing { Heard }
 import ./sounds { Sound, Soundscape }
 import ./walk { Frame, Time, Week }
@@ -18,6 +19,7 @@ const ticks_to_build = 18.0
 
 // `heard` is in order, and `lessons` has the note from which she learned each sound.
 pub type Story {
+  pub readonly aid: Fitting,
   pub readonly street: Soundscape,
   pub readonly heard: List<Heard>,
   pub readonly lessons: List<Heard>,
@@ -26,19 +28,20 @@ pub type Story {
   claim every note in @heard {
     @street.arrivals.has(note.arrival)
       and note.arrival.tick < walk.ticks
-      and hearing.hears(note.week, note.arrival.note.sound, note.arrival.way)
+      and note.setting == @aid.setting(note.week)
+      and hearing.hears(note.setting, note.arrival.note.sound, note.arrival.way)
   }
 
   // She only learns from a note that she has heard, never before the fifth week, and never the
   // whistle.
   claim every lesson in @lessons { @heard.has(lesson) and can_teach(lesson) }
 
-pub fn Story.tell() -> Story {
+pub fn Story.tell(take aid: Fitting = Fitting.usual()) -> Story {
   // In no week does she miss a note that's loud enough.
   claim every week in 1..=7 {
     every arrival in result.street.arrivals {
-      if hearing.hears(week, arrival.note.sound, arrival.way) {
-        result.heard.has(Heard { week, arrival })
+      if hearing.hears(aid.setting(week), arrival.note.sound, arrival.way) {
+        result.heard.has(Heard { week, setting: aid.setting(week), arrival })
       }
     }
   }
@@ -53,10 +56,10 @@ pub fn Story.tell() -> Story {
     invariant is_in_order(heard)
     invariant every note in heard { note.week < week and note.arrival.tick < walk.ticks }
 
-    heard.append(hearing.listen(week, street.arrivals))
+    heard.append(hearing.listen(week, aid.setting(week), street.arrivals))
   }
 
-  Story { street, lessons: learn(heard), heard }
+  Story { aid, street, lessons: learn(heard), heard }
 }
 
 // The frame in which a note reaches her.

@@ -4,12 +4,13 @@ import ./spread { Way }
 // The same street, as if she had heard only some of what she does.
 pub fn hearing_only(story: Story, keep: fn(Heard) -> Bool) -> Story {
   heard = story.heard.filter(note => keep(note))
-  Story { street: story.street, lessons: learn(heard), heard }
+  Story { aid: story.aid, street: story.street, lessons: learn(heard), heard }
 }
 
 // One sound, heard and learned just as in the story, but with no others to put her under strain.
 pub fn unstrained(story: Story, sound: Sound) -> Story {
   Story {
+    aid: story.aid,
     street: story.street,
     heard: story.heard.filter(note => note.sound() == sound),
     lessons: story.lessons.filter(note => note.sound() == sound),
@@ -58,7 +59,11 @@ expect learn([]).is_empty()
 
 fn heard_at(week: Week, tick: Int, sound: Sound) -> Heard {
   note = Note { sound, voice: 0, tick }
-  Heard { week, arrival: Arrival { note, tick, way: Way { length: 0, detour: 0, blocked: 0 } } }
+  Heard {
+    week,
+    setting: Fitting.usual().setting(week),
+    arrival: Arrival { note, tick, way: Way { length: 0, detour: 0, blocked: 0 } },
+  }
 }
 
 test "she learns the first of two notes that tie, and a lesson runs on into the next walk" {
