@@ -23,7 +23,7 @@ pub fn discs_at(story: Story, now: Time) -> List<Disc> {
 
 test "only a note that she has heard blooms, and it opens on the tick that it reaches her" {
   story = Story.tell()
-  for frame in 0..walk.weeks * walk.ticks {
+  for frame in 0..story.aid.last_week() * walk.ticks {
     now = Time.of_frame(frame)
     setting = story.aid.setting(now.week)
     open = blooms_at(story, now).map(bloom => bloom.heard.arrival)
@@ -218,7 +218,7 @@ test "strain changes a sound's blooms until she has learned it, and never afterw
   sound = each(Sound.all.filter(sound => sound != :whistle))
   story = Story.tell()
   calm = unstrained(story, sound)
-  for frame in 0..walk.weeks * walk.ticks {
+  for frame in 0..story.aid.last_week() * walk.ticks {
     now = Time.of_frame(frame)
     is_left_alone = drawn_in_story(story, sound, now) == drawn_in_story(calm, sound, now)
     if story.settled(sound, now) == 1.0 or story.strain(now) == 0.0 {

@@ -9,9 +9,9 @@ const closest_zoom = 3.4
 
 pub data View { top_left: Point, zoom: F64 }
 
-pub fn View.at(now: Time, strain: F64) -> View {
+pub fn View.at(now: Time, strain: F64, is_last_walk: Bool) -> View {
   tick = F64(now.tick)
-  closeness = if now.week == walk.weeks { shapes.ease((tick - 20.0) / 190.0) } else { 0.0 }
+  closeness = if is_last_walk { shapes.ease((tick - 20.0) / 190.0) } else { 0.0 }
   zoom = closest_zoom.pow(closeness)
 
   // This looks at an average of where she has been, so that it doesn't jerk when she turns.
@@ -27,13 +27,13 @@ pub fn View.at(now: Time, strain: F64) -> View {
 pub fn View.project(self, place: Point) -> Point { (place - @top_left) * @zoom }
 
 test "the camera is still until the last week, unless it's all too much" {
-  expect View.at(Time { week: each(1..7), tick: 200 }, 0.0)
+  expect View.at(Time { week: each(1..=9), tick: 200 }, 0.0, false)
     == View { top_left: point(0.0, 0.0), zoom: 1.0 }
 }
 
 test "she stays well inside the frame as it closes in" {
   for tick in 0..walk.ticks {
-    seen = View.at(Time { week: 7, tick }, 0.0).project(walk.her_place(F64(tick)))
+    seen = View.at(Time { week: 7, tick }, 0.0, true).project(walk.her_place(F64(tick)))
     expect 15.0 < seen.x < 81.0 and 15.0 < seen.y < 45.0
   }
 }

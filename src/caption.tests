@@ -16,7 +16,7 @@ test "the row shows a sound from the frame that she first hears it, and never be
     (note.week - 1) * walk.ticks + max(note.arrival.tick, 0)
   })
 
-  for frame in 0..walk.weeks * walk.ticks {
+  for frame in 0..story.aid.last_week() * walk.ticks {
     // After the paper and the words, each sound has a faint dot, or a badge and then its shape.
     marks = marks_at(story, Time.of_frame(frame))
     var at = 3
@@ -40,7 +40,7 @@ test "the row shows a sound from the frame that she first hears it, and never be
 
 test "each week has its own words, and the last line doesn't give the whistle away too soon" {
   story = Story.tell()
-  for week in 1..=walk.weeks {
+  for week in 1..=story.aid.last_week() {
     (title, line) = words(week)
     expect title == "Week {["one", "two", "three", "four", "five", "six", "seven"][week - 1]}"
     expect line.contains("whistl") == (week == 7)
@@ -77,7 +77,7 @@ fn frame_of(note: Heard) -> Int { (note.week - 1) * walk.ticks + note.arrival.ti
 fn comes_true(story: Story, week: Week) -> Int? {
   match week {
     2 => story.heard.filter(note => note.sound() == :cello).map(note => frame_of(note)).min()
-    4 => walk.frames(4, 1).first_where(frame => story.strain(Time.of_frame(frame)) == 1.0)
+    4 => walk.frames(7, 4, 1).first_where(frame => story.strain(Time.of_frame(frame)) == 1.0)
     5 => story.lessons.map(note => frame_of(note)).min()
     6 if story.lessons.size == 11 => story.lessons.map(note => frame_of(note) + 30).max()
     else => none
@@ -103,7 +103,7 @@ test "whatever she hears, a line is blank until it's true, and then fades in and
   week: Week = each(2, 4, 5, 6)
   for story in retellings() {
     moment = comes_true(story, week)
-    for frame in walk.frames(week, 1) {
+    for frame in walk.frames(7, week, 1) {
       expected = if moment is some(first) { shapes.ease(F64(frame - first) / 18.0) } else { 0.0 }
       expect line_opacity(story, frame) == expected
     }
@@ -112,7 +112,7 @@ test "whatever she hears, a line is blank until it's true, and then fades in and
 
 test "the lines of the first and third weeks show from the first frame, and are true by then" {
   story = Story.tell()
-  expect walk.frames(each(1, 3), 1).all(frame => line_opacity(story, frame) == 1.0)
+  expect walk.frames(7, each(1, 3), 1).all(frame => line_opacity(story, frame) == 1.0)
   expect Sound.all.filter(sound => story.has_met(sound, Time { week: 1, tick: 0 })) == [:buses]
   expect story.has_met(:sparrows, Time { week: 3, tick: 0 })
 }

@@ -39,7 +39,7 @@ fn figure(place: Point, facing: F64, draw: fn(edit Picture)) -> Prop {
 
 fn her_pose(story: Story, now: Time) -> people.Pose {
   if story.strain(now) > 0.9 { return :wincing }
-  if now.week == walk.weeks and walk.progress(F64(now.tick)) == 1.0 { :turned } else { :walking }
+  if story.is_last_walk(now) and walk.progress(F64(now.tick)) == 1.0 { :turned } else { :walking }
 }
 
 // The lower terrace hides nothing on this side of the far road, so it's painted as if it stood at
@@ -79,7 +79,7 @@ fn props(story: Story, now: Time) -> List<Prop> {
     }
   }
 
-  surprise = Surprise.of(now)
+  surprise = Surprise.of(now, story.is_last_walk(now))
   standing.push(prop(surprise.foot, (edit part) => surprise.draw(edit part, now)))
 
   pose = her_pose(story, now)
@@ -110,9 +110,9 @@ fn scene(story: Story, now: Time) -> Picture {
 }
 
 // How dark the frame is. The light dips between one walk and the next.
-fn darkness(now: Time) -> F64 {
+fn darkness(story: Story, now: Time) -> F64 {
   fading_in = if now.week > 1 { 1.0 - F64(now.tick + 1) / fade_ticks } else { 0.0 }
-  fading_out = if now.week < walk.weeks {
+  fading_out = if not story.is_last_walk(now) {
     1.0 - F64(walk.ticks - now.tick) / fade_ticks
   } else {
     0.0
@@ -122,11 +122,12 @@ fn darkness(now: Time) -> F64 {
 }
 
 fn compose(story: Story, now: Time) -> Picture {
-  view = View.at(now, story.strain(now))
+  view = View.at(now, story.strain(now), story.is_last_walk(now))
   var canvas = Picture {}
   canvas.overlay(scene(story, now), place => view.project(place))
   everything = shapes.box(0.0, 0.0, F64(street.columns), F64(street.rows))
-  if darkness(now) > 0.0 { canvas.fill(everything, palette.ink, darkness(now)) }
+  dark = darkness(story, now)
+  if dark > 0.0 { canvas.fill(everything, palette.ink, dark) }
   caption.draw(edit canvas, story, now)
   canvas
 }

@@ -1,3 +1,5 @@
+import ./fitting { patient }
+import ./motifs
 import ./picture { Mark }
 import ./story { hearing_only }
 import ./walk { Week }
@@ -161,7 +163,7 @@ test "all through a lesson, what's on the doorway is behind whatever stands in f
 
 test "whoever makes a sound is at its source in every walk, from the first frame" {
   story = Story.tell()
-  for week in 1..=walk.weeks {
+  for week in 1..=story.aid.last_week() {
     for tick in [0, 1, 119, 239] {
       marks = scene(story, Time { week, tick }).marks
       for sound in Sound.all {
@@ -309,7 +311,7 @@ test "a frame is the whole scene through the camera, and then the fade and the c
   story = Story.tell()
   for tick in 0..walk.ticks {
     now = Time { week, tick }
-    view = View.at(now, story.strain(now))
+    view = View.at(now, story.strain(now), week == 7)
     var expected = Picture {}
     expected.overlay(scene(story, now), place => view.project(place))
     marks = compose(story, now).marks
@@ -346,6 +348,27 @@ test "the light dips gradually between two walks" {
 
 test "she turns to him at the end of the last walk, and at no other time" {
   story = Story.tell()
-  turned = walk.frames(none, 1).filter(number => her_pose(story, Time.of_frame(number)) == :turned)
-  expect turned == walk.frames(7, 1).last_items(32)
+  turned =
+    walk.frames(7, none, 1).filter(number => her_pose(story, Time.of_frame(number)) == :turned)
+  expect turned == walk.frames(7, 7, 1).last_items(32)
+}
+
+test "in a longer film only the last walk has the close-up, her turn and the snail" {
+  story = Story.tell(patient())
+  week: Week = each(1..=10)
+  now = Time { week, tick: 239 }
+  expect (her_pose(story, now) == :turned) == (week == 10)
+  expect (darkness(story, now) == 0.0) == (week == 10)
+
+  marks = scene(story, now).marks
+  in_turn = [Surprise.swans, :balloon, :cat, :umbrella, :paper_boats, :rainbow]
+  expected = (in_turn + in_turn[..3] + [Surprise.snail])[week - 1]
+  for surprise in Surprise.all {
+    drawing = prop(0.0, (edit part) => surprise.draw(edit part, now)).drawing
+    expect (find_drawing(marks, drawing.marks) is not none) == (surprise == expected)
+  }
+
+  // The first mark is a band of the sky.
+  zoom = motifs.span(compose(story, now).marks[0].shape) / motifs.span(marks[0].shape)
+  expect zoom.is_near(if week == 10 { 3.4 } else { 1.0 }, 0.001)
 }

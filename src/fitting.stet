@@ -53,6 +53,9 @@ pub fn Fitting.usual() -> Fitting {
   }
 }
 
+// The last adjustment is for the last walk.
+pub fn Fitting.last_week(self) -> Week { @adjustments[@adjustments.size - 1].week }
+
 pub fn Fitting.setting(self, week: Week) -> Setting {
   latest = @adjustments.last_where(adjustment => adjustment.week <= week)
     else panic("the aid is set in the first week")

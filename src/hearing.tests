@@ -64,7 +64,7 @@ test "on the real walk she hears a high note that's in sight, and none from arou
     (from, to) = sounds.ends_of(arrival)
     if not spread.is_blocked(from, to) { expect hears(usual(7), sound, arrival.way) }
     if spread.string_length(from, to) - (to - from).length() > 1.2 {
-      for week in 1..=walk.weeks { expect not hears(usual(week), sound, arrival.way) }
+      for week in 1..=7 { expect not hears(usual(week), sound, arrival.way) }
       lost.add(sound)
     }
   }
@@ -85,7 +85,7 @@ test "on the real walk she hears no high note through three cells of houses" {
   for arrival in Soundscape.simulate().arrivals {
     (from, to) = sounds.ends_of(arrival)
     if is_high(arrival.note.sound) and spread.length_indoors(from, to) >= 3.0 {
-      for week in 1..=walk.weeks {
+      for week in 1..=7 {
         expect not hears(usual(week), arrival.note.sound, arrival.way)
       }
     }

@@ -4,7 +4,7 @@ import parallel
 import ./film { Width }
 import ./soundtrack
 import ./story { Story }
-import ./walk { Frame, Time, Week }
+import ./walk { Time }
 
 // The Street Comes Back: a walk to the bakery, painted by the sounds that reach her.
 type Command =
@@ -19,13 +19,13 @@ type Step = Int where it >= 1, "must be at least 1"
 
 data Reel {
   folder: cli.FileOrDash,  // where to save the frames, or - to print one after another
-  week: Week?,             // only this week, from 1 to 7
+  week: Int?,              // only this week, counting from 1
   step: Step = 1,          // only every Nth frame
   width: Width = 960,      // in pixels
 }
 
 data Still {
-  number: Frame,       // from 0 to 1679, with 240 in each week
+  number: Int,         // counting from 0, with 240 in each week
   width: Width = 960,  // in pixels
   out: cli.File?,      // where to save it, in place of standard output
 }
@@ -51,10 +51,17 @@ const batch_size = 8
 fn save(out: cli.File?, contents: [u8]) { io.save_or_print(out?.path(), add => add(contents)) }
 
 fn save_film(story: Story, reel: Reel) {
+  weeks = story.aid.last_week()
+  week: walk.Week? = match reel.week {
+    none => none
+    some(chosen) if 1 <= chosen <= weeks => chosen
+    else => fail cli.invalid("street", "--week: the weeks are numbered from 1 to {weeks}")
+  }
+
   folder = reel.folder.path()
   if folder is some(path) { io.make_folders(path) }
   width = reel.width
-  for batch in walk.frames(reel.week, reel.step).chunks(batch_size) {
+  for batch in walk.frames(weeks, week, reel.step).chunks(batch_size) {
     images = parallel.map(batch, number => film.frame(story, Time.of_frame(number), width).to_ppm())
     for i, image in images {
       match folder {
@@ -65,12 +72,20 @@ fn save_film(story: Story, reel: Reel) {
   }
 }
 
+fn save_still(story: Story, still: Still) {
+  last = story.aid.last_week() * walk.ticks - 1
+  if not (0 <= still.number <= last) {
+    fail cli.invalid("street", "NUMBER: the frames are numbered from 0 to {last}")
+  }
+
+  save(still.out, film.frame(story, Time.of_frame(still.number), still.width).to_ppm())
+}
+
 fn run(command: Command) {
   story = Story.tell()
   match command {
     :film(reel) => save_film(story, reel)
-    :frame(still) =>
-      save(still.out, film.frame(story, Time.of_frame(still.number), still.width).to_ppm())
+    :frame(still) => save_still(story, still)
     :sheet(sheet) => save(sheet.out, film.sheet(story, sheet.width).to_ppm())
     :sound(track) => save(track.out, soundtrack.to_wav(story))
     :diary => io.write_stdout(story.diary())
@@ -80,6 +95,12 @@ fn run(command: Command) {
 
 fn main() -> u8 {
   command = cli.read<Command>("street") catch e { return cli.report(e) }
-  run(command) catch e { return io.report(1, "street: {e}") }
+  run(command) catch e {
+    return match e {
+      cli.Error(wrong) => cli.report(wrong)
+      io.Error(failure) => io.report(1, "street: {failure}")
+    }
+  }
+
   0
 }

@@ -89,6 +89,17 @@ test "a number that's out of range is refused" with scenarios {
   })
 }
 
+test "a frame or a week past the film's end is told where the film ends" with scenarios {
+  (arguments, message) = each(
+    ("frame 1680", "NUMBER: the frames are numbered from 0 to 1679"),
+    ("film a --week 8", "--week: the weeks are numbered from 1 to 7"),
+  )
+  with_tool(() => {
+    expect run_command(arguments)
+      == CommandResult { exit_code: 2, stderr: "street: {message} (see --help)\n" }
+  })
+}
+
 test "frame saves the moment that its number names" with scenarios {
   (number, week, tick) = each((0, 1, 0), (239, 1, 239), (870, 4, 150), (1679, 7, 239))
   expected = film.frame(Story.tell(), Time { week, tick }, 96).to_ppm()
@@ -101,7 +112,7 @@ test "frame saves the moment that its number names" with scenarios {
 test "frame saves the pictures whose captions, discs and lessons the other tests look at"
     with scenarios {
   set_time_limit(120s)
-  number: Frame = each(280, 309, 800, 1010, 1100, 1319)
+  number: walk.Frame = each(280, 309, 800, 1010, 1100, 1319)
   expected = film.frame(Story.tell(), Time.of_frame(number), 960).to_ppm()
   with_tool(() => {
     expect run_command("frame {number} -o a.ppm") == CommandResult {}

@@ -7,8 +7,11 @@ import ./walk { Time, Week }
 
 const width = F64(street.columns)
 
-// From 0 in the first week to 1 in the last.
-fn spring(week: Week) -> F64 { F64(week - 1) / F64(walk.weeks - 1) }
+// Spring stays as it is after this week.
+const full_spring = 7
+
+// From 0 in the first week to 1 in full spring.
+fn spring(week: Week) -> F64 { F64(min(week, full_spring) - 1) / F64(full_spring - 1) }
 
 pub fn draw_sky(edit canvas: Picture, now: Time) {
   season = spring(now.week)
@@ -121,7 +124,7 @@ pub fn Tree.draw(self, edit canvas: Picture, week: Week) {
   }
 
   // Blossoms open along a sunflower's spiral, so that they're evenly spread however many there are.
-  count = week * 3
+  count = min(week, full_spring) * 3
   for i in 0..count {
     reach = ((F64(i) + 0.5) / F64(count)).sqrt() * @radius * 0.88
     canvas.fill(
@@ -129,4 +132,20 @@ pub fn Tree.draw(self, edit canvas: Picture, week: Week) {
       palette.blossom,
     )
   }
+}
+
+fn spring_in(week: Week) -> Picture {
+  var canvas = Picture {}
+  draw_sky(edit canvas, Time { week, tick: 0 })
+
+  // The clouds are somewhere else on every walk.
+  canvas.marks.retain(mark => mark.opacity == 1.0)
+  for tree in trees { tree.draw(edit canvas, week) }
+  canvas
+}
+
+test "spring comes on until the seventh week, and then stays as it is" {
+  week: Week = each(2..=10)
+  is_same = spring_in(week) == spring_in(week - 1)
+  expect is_same == (week > 7)
 }

@@ -102,7 +102,8 @@ fn record(story: Story, week: Week) -> List<F64> {
 
 // A mono WAV file, scaled so that its loudest moment is just short of the limit.
 pub fn to_wav(story: Story) -> List<u8> {
-  samples = parallel.filled_by(walk.weeks, i => record(story, i + 1)).flat_map(week => week)
+  samples =
+    parallel.filled_by(story.aid.last_week(), i => record(story, i + 1)).flat_map(week => week)
   peak = samples.map(sample => sample.abs()).max() else panic("the film isn't empty")
   var wav = concat(["RIFF", u32(36 + samples.size * 2).le_bytes(), "WAVEfmt "])
   wav.put_le32(16)  // The size of the format

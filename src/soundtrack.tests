@@ -1,3 +1,4 @@
+import ./fitting { patient }
 import ./spread
 import ./story { hearing_only, unstrained }
 
@@ -199,4 +200,11 @@ test "a note that she hears clearly is louder than one that she only just hears"
 
   expect levels.reversed().is_sorted()
   expect levels[0] > 1.1 * levels[levels.size - 1]
+}
+
+test "the saved file is as long as the fitting makes the film" {
+  story = hearing_only(Story.tell(patient()), heard => heard.sound() == :whistle)
+  track = saved(story)
+  first = track.samples.find_where(sample => sample != 0.0) else panic("it's silent")
+  expect track.frame_at(first) == 2160 and track.frame_at(track.samples.size) == 2400
 }

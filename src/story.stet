@@ -1,4 +1,4 @@
-// The seven walks: what she hears on each, when it's too much, and when she learns each sound.
+// The walks: what she hears on each, when it's too much, and when she learns each sound.
 import ./fitting { Fitting }
 import ./hearing { Heard }
 import ./sounds { Sound, Soundscape }
@@ -38,7 +38,7 @@ pub type Story {
 
 pub fn Story.tell(take aid: Fitting = Fitting.usual()) -> Story {
   // In no week does she miss a note that's loud enough.
-  claim every week in 1..=7 {
+  claim every week in 1..=aid.last_week() {
     every arrival in result.street.arrivals {
       if hearing.hears(aid.setting(week), arrival.note.sound, arrival.way) {
         result.heard.has(Heard { week, setting: aid.setting(week), arrival })
@@ -52,7 +52,7 @@ pub fn Story.tell(take aid: Fitting = Fitting.usual()) -> Story {
 
   street = Soundscape.simulate()
   var heard = List<Heard>()
-  for week in 1..=walk.weeks {
+  for week in 1..=aid.last_week() {
     invariant is_in_order(heard)
     invariant every note in heard { note.week < week and note.arrival.tick < walk.ticks }
 
@@ -61,6 +61,8 @@ pub fn Story.tell(take aid: Fitting = Fitting.usual()) -> Story {
 
   Story { aid, street, lessons: learn(heard), heard }
 }
+
+pub fn Story.is_last_walk(self, now: Time) -> Bool { now.week == @aid.last_week() }
 
 // The frame in which a note reaches her.
 spec fn frame_of(note: Heard) -> Int { (note.week - 1) * walk.ticks + note.arrival.tick }
@@ -213,7 +215,7 @@ pub fn Story.strain(self, now: Time) -> F64 {
 
 // The week in whose walk a sound is first seen to have settled. A lesson may run on into the next.
 fn Story.week_learned(self, sound: Sound) -> Week? {
-  for week in 1..=walk.weeks {
+  for week in 1..=@aid.last_week() {
     if @settled(sound, Time { week, tick: walk.ticks - 1 }) == 1.0 { return week }
   }
 
@@ -223,7 +225,7 @@ fn Story.week_learned(self, sound: Sound) -> Week? {
 // A few lines on each week.
 pub fn Story.diary(self) -> Text {
   var diary = ""
-  for week in 1..=walk.weeks {
+  for week in 1..=@aid.last_week() {
     count = @heard.count(note => note.week == week)
     diary.add(
       "Week {week}: she hears {count} of the {@street.arrivals.size} notes that come her way.\n"

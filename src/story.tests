@@ -19,7 +19,7 @@ pub fn unstrained(story: Story, sound: Sound) -> Story {
 
 test "one sound alone is no strain" {
   story = unstrained(Story.tell(), each(Sound.all))
-  expect walk.frames(none, 1).all(frame => story.strain(Time.of_frame(frame)) == 0.0)
+  expect walk.frames(7, none, 1).all(frame => story.strain(Time.of_frame(frame)) == 0.0)
 }
 
 test "it's calm, then far too much, and then calm again" {
@@ -45,7 +45,7 @@ test "nothing settles before the fifth week, and all but the whistle has by the 
 
 test "sounds settle one at a time, after she has met them, and stay settled" {
   story = Story.tell()
-  for frame in 1..walk.weeks * walk.ticks {
+  for frame in 1..story.aid.last_week() * walk.ticks {
     now = Time.of_frame(frame)
     expect Sound.all.count(sound => 0.0 < story.settled(sound, now) < 1.0) <= 1
     for sound in Sound.all {
@@ -83,7 +83,7 @@ test "she learns the first of two notes that tie, and a lesson runs on into the 
 
 test "her strain never jumps during a walk" {
   story = Story.tell()
-  for week in 1..=walk.weeks {
+  for week in 1..=story.aid.last_week() {
     for tick in 1..walk.ticks {
       expect story.strain(Time { week, tick })
         .is_near(story.strain(Time { week, tick: tick - 1 }), 0.04)
@@ -111,14 +111,14 @@ test "the diary has the cello in the sixth week, if that's when its shapes reach
 test "the diary has a sound as learned in just the week that it's first seen to have settled" {
   set_time_limit(120s)
   told = Story.tell()
-  moments = walk.frames(none, 1).map(frame => Time.of_frame(frame))
+  moments = walk.frames(7, none, 1).map(frame => Time.of_frame(frame))
 
   // From 0 it's the real story. The others hold her lessons back to the end of the fifth walk.
   for first_tick in [0] + List.filled_by(40, i => 200 + i) {
     story = hearing_only(told, note => note.week != 5 or note.arrival.tick >= first_tick)
     settled_in =
       Sound.all.map(sound => moments.first_where(now => story.settled(sound, now) == 1.0)?.week)
-    for week in 1..=walk.weeks {
+    for week in 1..=story.aid.last_week() {
       learned = learned_in_diary(story, week)
       for i, sound in Sound.all {
         expected = if settled_in[i] == week { 1 } else { 0 }

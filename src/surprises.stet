@@ -5,8 +5,8 @@ import ./picture { Picture }
 import ./shapes { Point, arc, box, disc, line, oval, point, polygon, stroke }
 import ./walk { Time }
 
-// In the order of the weeks. Each is drawn around the origin, begins at `start`, and drifts by
-// `drift` during the walk. `foot` is the row that it stands on, which decides what hides it.
+// Each is drawn around the origin, begins at `start`, and drifts by `drift` during the walk. `foot`
+// is the row that it stands on, which decides what hides it.
 pub table Surprise | start: Point      | drift: Point      | foot: F64 {
   swans            | point(58.0, 49.6) | point(14.0, 0.0)  | 49.0
   balloon          | point(8.0, 5.0)   | point(7.0, -1.4)  | 1.0
@@ -17,7 +17,10 @@ pub table Surprise | start: Point      | drift: Point      | foot: F64 {
   snail            | point(73.5, 17.6) | point(-1.2, 0.0)  | 17.6
 }
 
-pub fn Surprise.of(now: Time) -> Surprise { Surprise.all[now.week - 1] }
+// The snail is kept for the close-up, and the other walks take the rest in turn.
+pub fn Surprise.of(now: Time, is_last_walk: Bool) -> Surprise {
+  if is_last_walk { :snail } else { Surprise.all[(now.week - 1) % (Surprise.all.size - 1)] }
+}
 
 pub fn Surprise.draw(self, edit canvas: Picture, now: Time) {
   sway = (F64(now.tick) * 0.12).sin()
@@ -114,10 +117,11 @@ fn draw_cat(edit canvas: Picture, sway: F64) {
 }
 
 test "each week has its own surprise, which stays in the picture" {
-  expect Surprise.all.size == walk.weeks
   now = Time { week: each(1..=7), tick: each(0, 239) }
+  surprise = Surprise.of(now, now.week == 7)
+  expect Surprise.all.size == 7 and surprise == Surprise.all[now.week - 1]
   var canvas = Picture {}
-  Surprise.of(now).draw(edit canvas, now)
+  surprise.draw(edit canvas, now)
   corners = canvas.marks.flat_map(mark => mark.shape.outlines[0])
   expect not corners.is_empty() and corners.all(p => 0.0 < p.x < 96.0 and 0.0 < p.y < 50.8)
 }

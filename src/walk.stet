@@ -5,13 +5,15 @@ import ./street
 // A tick is the time of one frame.
 pub const ticks_per_second = 12
 pub const ticks = 240
-pub const weeks = 7
+
+// No fitting has more walks than this.
+pub const max_weeks = 10
 
 // The street has been awake for this many ticks when a walk begins.
 pub const lead_in = 60
 
-pub type Week = Int where 1 <= it <= weeks, "the weeks are numbered from 1 to 7"
-pub type Frame = Int where 0 <= it < weeks * ticks, "the frames are numbered from 0 to 1679"
+pub type Week = Int where 1 <= it <= max_weeks
+pub type Frame = Int where 0 <= it < max_weeks * ticks
 
 // A moment in the film. The tick is negative during the lead-in.
 pub data Time { week: Week, tick: Int }
@@ -23,8 +25,8 @@ pub fn Time.of_frame(frame: Frame) -> Time {
   Time { week: frame / ticks + 1, tick: frame % ticks }
 }
 
-// Every `step`th frame of one week, or of the whole film.
-pub fn frames(week: Week?, step: Int) -> List<Frame> {
+// Every `step`th frame of one week, or of a whole film of `weeks` walks.
+pub fn frames(weeks: Week, week: Week?, step: Int) -> List<Frame> {
   require step >= 1
 
   (first, count) = if week is some(chosen) {
