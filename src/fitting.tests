@@ -20,6 +20,11 @@ pub fn patient() -> Fitting {
   ])
 }
 
+// This one lets in the whole street at once, and takes six weeks.
+pub fn quick() -> Fitting {
+  fitting_of([[1, 50, 85, 90, 95], [2, 44, 40, 45, 45], [6, 44, 30, 20, 45]])
+}
+
 test "a week that isn't listed keeps the setting before it" {
   aid = Fitting.usual()
   expect List.filled_by(7, i => aid.setting(i + 1).high) == [90, 80, 38, 24, 24, 24, 12]

@@ -4,9 +4,6 @@ import ./hearing { Heard }
 import ./sounds { Sound, Soundscape }
 import ./walk { Frame, Time, Week }
 
-// She has all the street's sounds for a week before she starts to pick them apart.
-const first_week_of_learning = 5
-
 // She attends to one sound at a time, for this many ticks, and by then it has settled.
 const lesson_ticks = 30
 
@@ -17,11 +14,13 @@ const overwhelming = 11
 // A new sound takes this long to weigh on her fully, so that the picture doesn't jump.
 const ticks_to_build = 18.0
 
-// `heard` is in order, and `lessons` has the note from which she learned each sound.
+// `heard` is in order, `overwhelmed_in` is the first week whose walk ends with her strain full, and
+// `lessons` has the note from which she learned each sound.
 pub type Story {
   pub readonly aid: Fitting,
   pub readonly street: Soundscape,
   pub readonly heard: List<Heard>,
+  pub readonly overwhelmed_in: Week?,
   pub readonly lessons: List<Heard>,
 }
   // Every walk draws on the same street. She hears nothing that hasn't reached her or is too faint.
@@ -32,9 +31,9 @@ pub type Story {
       and hearing.hears(note.setting, note.arrival.note.sound, note.arrival.way)
   }
 
-  // She only learns from a note that she has heard, never before the fifth week, and never the
-  // whistle.
-  claim every lesson in @lessons { @heard.has(lesson) and can_teach(lesson) }
+  // She only learns from a note that she has heard, never until it has been too much, and never
+  // the whistle.
+  claim every lesson in @lessons { @heard.has(lesson) and can_teach(lesson, @overwhelmed_in) }
 
 pub fn Story.tell(take aid: Fitting = Fitting.usual()) -> Story {
   // In no week does she miss a note that's loud enough.
@@ -48,7 +47,7 @@ pub fn Story.tell(take aid: Fitting = Fitting.usual()) -> Story {
 
   // Her lessons are drawn from all that she hears, in the order that she hears it.
   claim is_in_order(result.heard)
-  claim result.lessons == learn(result.heard)
+  claim result.lessons == learn(result.heard, result.overwhelmed_in)
 
   street = Soundscape.simulate()
   var heard = List<Heard>()
@@ -59,7 +58,19 @@ pub fn Story.tell(take aid: Fitting = Fitting.usual()) -> Story {
     heard.append(hearing.listen(week, aid.setting(week), street.arrivals))
   }
 
-  Story { aid, street, lessons: learn(heard), heard }
+  // Until it's too much she learns nothing, so her strain can be found before her lessons are.
+  var story = Story { aid, street, heard, overwhelmed_in: none, lessons: [] }
+  story.overwhelmed_in = story.first_week_of_full_strain()
+  story.lessons = learn(story.heard, story.overwhelmed_in)
+  story
+}
+
+fn Story.first_week_of_full_strain(self) -> Week? {
+  for week in 1..=@aid.last_week() {
+    if @strain(Time { week, tick: walk.ticks - 1 }) == 1.0 { return week }
+  }
+
+  none
 }
 
 pub fn Story.is_last_walk(self, now: Time) -> Bool { now.week == @aid.last_week() }
@@ -67,16 +78,21 @@ pub fn Story.is_last_walk(self, now: Time) -> Bool { now.week == @aid.last_week(
 // The frame in which a note reaches her.
 spec fn frame_of(note: Heard) -> Int { (note.week - 1) * walk.ticks + note.arrival.tick }
 
-// A note of any sound but the whistle, in the fifth walk or a later one.
-spec fn can_teach(note: Heard) -> Bool {
-  note.week >= 5 and note.arrival.tick >= 0 and note.arrival.note.sound != :whistle
+// A note of any sound but the whistle, in a walk after the one that was too much.
+spec fn can_teach(note: Heard, overwhelmed_in: Week?) -> Bool {
+  overwhelmed_in is some(week)
+    and note.week > week
+    and note.arrival.tick >= 0
+    and note.arrival.note.sound != :whistle
 }
 
-// The notes that can teach her come in the order of their frames.
+// The notes that she hears during the walks come in the order of their frames.
 spec fn is_in_order(heard: [Heard]) -> Bool {
   every i in 0..heard.size {
     every j in 0..i {
-      if can_teach(heard[i]) and can_teach(heard[j]) { frame_of(heard[j]) <= frame_of(heard[i]) }
+      if heard[i].arrival.tick >= 0 and heard[j].arrival.tick >= 0 {
+        frame_of(heard[j]) <= frame_of(heard[i])
+      }
     }
   }
 }
@@ -89,9 +105,9 @@ spec fn accounts_for(lesson: Heard, note: Heard) -> Bool {
 }
 
 // Whenever her attention is free, she learns the next unfamiliar sound that she hears.
-fn learn(heard: [Heard]) -> List<Heard> {
+fn learn(heard: [Heard], overwhelmed_in: Week?) -> List<Heard> {
   // She only learns from a note that she has heard, and she learns no sound twice.
-  claim every lesson in result { heard.has(lesson) and can_teach(lesson) }
+  claim every lesson in result { heard.has(lesson) and can_teach(lesson, overwhelmed_in) }
   claim every i in 0..result.size {
     every j in 0..i { result[i].arrival.note.sound != result[j].arrival.note.sound }
   }
@@ -104,15 +120,16 @@ fn learn(heard: [Heard]) -> List<Heard> {
   // She passes up a note only if she has already begun on its sound, or is busy with another.
   claim if is_in_order(heard) {
     every note in heard {
-      if can_teach(note) {
+      if can_teach(note, overwhelmed_in) {
         any lesson in result { accounts_for(lesson, note) }
       }
     }
   }
 
+  worst_week = overwhelmed_in else return []
   var lessons = List<Heard>()
   for note in heard {
-    if note.week < first_week_of_learning or note.arrival.tick < 0 { continue }
+    if note.week <= worst_week or note.arrival.tick < 0 { continue }
     if note.sound().doorway is none or lessons.any(lesson => lesson.sound() == note.sound()) {
       continue
     }
@@ -136,9 +153,11 @@ pub fn Story.lesson(self, sound: Sound) -> Heard? {
 pub fn Story.settled(self, sound: Sound, now: Time) -> F64 {
   claim 0.0 <= result <= 1.0
 
-  // Nothing settles during the first four walks, and the whistle never does.
+  // Nothing settles until a walk after it has been too much, and the whistle never does.
   claim if sound == :whistle { result == 0.0 }
-  claim if now.week <= 4 and now.tick < walk.ticks { result == 0.0 }
+  claim if result != 0.0 and now.tick < walk.ticks {
+    @overwhelmed_in is some(week) and now.week > week
+  }
 
   // No sound begins to settle before she has met it.
   claim if result != 0.0 and 0 <= now.tick < walk.ticks { @has_met(sound, now) }

@@ -1,10 +1,17 @@
+import ./fitting { patient, quick }
 import ./sounds { Arrival, Note }
 import ./spread { Way }
 
-// The same street, as if she had heard only some of what she does.
+// The same street, as if she had heard only some of what she does, but began to learn just as soon.
 pub fn hearing_only(story: Story, keep: fn(Heard) -> Bool) -> Story {
   heard = story.heard.filter(note => keep(note))
-  Story { aid: story.aid, street: story.street, lessons: learn(heard), heard }
+  Story {
+    aid: story.aid,
+    street: story.street,
+    overwhelmed_in: story.overwhelmed_in,
+    lessons: learn(heard, story.overwhelmed_in),
+    heard,
+  }
 }
 
 // One sound, heard and learned just as in the story, but with no others to put her under strain.
@@ -13,6 +20,7 @@ pub fn unstrained(story: Story, sound: Sound) -> Story {
     aid: story.aid,
     street: story.street,
     heard: story.heard.filter(note => note.sound() == sound),
+    overwhelmed_in: story.overwhelmed_in,
     lessons: story.lessons.filter(note => note.sound() == sound),
   }
 }
@@ -55,7 +63,7 @@ test "sounds settle one at a time, after she has met them, and stay settled" {
   }
 }
 
-expect learn([]).is_empty()
+expect learn([], 4).is_empty()
 
 fn heard_at(week: Week, tick: Int, sound: Sound) -> Heard {
   note = Note { sound, voice: 0, tick }
@@ -78,7 +86,8 @@ test "she learns the first of two notes that tie, and a lesson runs on into the 
     heard_at(6, 20, :dog),
     cello,
   ]
-  expect learn(heard) == [dog, cello]
+  expect learn(heard, 4) == [dog, cello]
+  expect learn(heard, none).is_empty()
 }
 
 test "her strain never jumps during a walk" {
@@ -126,4 +135,14 @@ test "the diary has a sound as learned in just the week that it's first seen to 
       }
     }
   }
+}
+
+test "she starts learning in the walk after the first that ends with her strain full" {
+  (aid, week) = each((quick(), 2), (Fitting.usual(), 4), (patient(), 6))
+  story = Story.tell(aid)
+  for earlier in 1..=week {
+    expect (story.strain(Time { week: earlier, tick: 239 }) == 1.0) == (earlier == week)
+  }
+
+  expect story.lessons[0].week == week + 1 and story.lessons[0].arrival.tick < 12
 }
