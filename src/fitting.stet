@@ -40,6 +40,9 @@ pub type Fitting { pub readonly adjustments: List<Adjustment> }
   claim @adjustments.size > 0 and @adjustments[0].week == 1
   claim is_in_order(@adjustments)
 
+// What's wrong with a fitting, in words that help to mend it.
+pub data Refusal { message: Text }
+
 // The fitting that the film has unless it's given another.
 pub fn Fitting.usual() -> Fitting {
   Fitting {

@@ -1,7 +1,9 @@
 import cli
 import io
 import parallel
+import system
 import ./film { Width }
+import ./fitting
 import ./soundtrack
 import ./story { Story }
 import ./walk { Time }
@@ -98,6 +100,7 @@ fn main() -> u8 {
   run(command) catch e {
     return match e {
       cli.Error(wrong) => cli.report(wrong)
+      fitting.Refusal(refusal) => io.report(2, "street: {system.unquoted_line(refusal.message)}")
       io.Error(failure) => io.report(1, "street: {failure}")
     }
   }

@@ -32,6 +32,8 @@ pub table Sound | pitch: Pitch | loudness: Decibels | doorway: House? | rhythm: 
   whistle       | :high        | 20                 | none            | "x."
 }
 
+pub fn Sound.title(self) -> Text { @name.replace("_", " ") }
+
 // The level that's left at the end of a way. It may be below zero.
 pub fn Sound.level_after(self, way: Way) -> Int {
   @loudness
@@ -140,4 +142,11 @@ pub fn Soundscape.simulate() -> Soundscape {
 
 pub fn Soundscape.spread_of(self, note: Note) -> read Spread {
   @spreads.get(Cell.at(note.source())) else panic("every note has been spread")
+}
+
+// The level of a sound's loudest note at her ear.
+pub fn Soundscape.loudest(self, sound: Sound) -> Int {
+  notes_of_it = @arrivals.filter(arrival => arrival.note.sound == sound)
+  notes_of_it.map(arrival => sound.level_after(arrival.way)).max()
+    else panic("every sound reaches her")
 }

@@ -1,6 +1,7 @@
 // The walks: what she hears on each, when it's too much, and when she learns each sound.
 import ./fitting { Fitting }
 import ./hearing { Heard }
+import ./refusals
 import ./sounds { Sound, Soundscape }
 import ./walk { Frame, Time, Week }
 
@@ -31,23 +32,32 @@ pub type Story {
       and hearing.hears(note.setting, note.arrival.note.sound, note.arrival.way)
   }
 
+  // The first week has only the buses, and the whistle comes last.
+  claim every note in @heard {
+    (note.week > 1 or note.arrival.note.sound == :buses)
+      and (note.week >= @aid.last_week() or note.arrival.note.sound != :whistle)
+  }
+
   // She only learns from a note that she has heard, never until it has been too much, and never
   // the whistle.
   claim every lesson in @lessons { @heard.has(lesson) and can_teach(lesson, @overwhelmed_in) }
 
+// Fails with a Refusal if the fitting doesn't tell the story.
 pub fn Story.tell(take aid: Fitting = Fitting.usual()) -> Story {
   // In no week does she miss a note that's loud enough.
-  claim every week in 1..=aid.last_week() {
-    every arrival in result.street.arrivals {
-      if hearing.hears(aid.setting(week), arrival.note.sound, arrival.way) {
-        result.heard.has(Heard { week, setting: aid.setting(week), arrival })
+  claim if succeeds {
+    every week in 1..=aid.last_week() {
+      every arrival in result.street.arrivals {
+        if hearing.hears(aid.setting(week), arrival.note.sound, arrival.way) {
+          result.heard.has(Heard { week, setting: aid.setting(week), arrival })
+        }
       }
     }
   }
 
   // Her lessons are drawn from all that she hears, in the order that she hears it.
-  claim is_in_order(result.heard)
-  claim result.lessons == learn(result.heard, result.overwhelmed_in)
+  claim if succeeds { is_in_order(result.heard) }
+  claim if succeeds { result.lessons == learn(result.heard, result.overwhelmed_in) }
 
   street = Soundscape.simulate()
   var heard = List<Heard>()
@@ -58,10 +68,17 @@ pub fn Story.tell(take aid: Fitting = Fitting.usual()) -> Story {
     heard.append(hearing.listen(week, aid.setting(week), street.arrivals))
   }
 
+  refusals.check_hearing(street, heard, aid.last_week())
+
   // Until it's too much she learns nothing, so her strain can be found before her lessons are.
   var story = Story { aid, street, heard, overwhelmed_in: none, lessons: [] }
   story.overwhelmed_in = story.first_week_of_full_strain()
   story.lessons = learn(story.heard, story.overwhelmed_in)
+  eve = Time { week: story.aid.last_week() - 1, tick: walk.ticks - 1 }
+  for sound in Sound.all {
+    if sound != :whistle and story.settled(sound, eve) < 1.0 { fail refusals.unsettled(sound) }
+  }
+
   story
 }
 
@@ -214,7 +231,7 @@ pub fn Story.has_met(self, sound: Sound, now: Time) -> Bool {
 
   // The first week has only the buses, and the whistle comes last.
   claim if result and now.week == 1 { sound == :buses }
-  claim if result and sound == :whistle { now.week == 7 }
+  claim if result and sound == :whistle { now.week >= @aid.last_week() }
 
   @meeting(sound, now) is not none
 }
@@ -263,6 +280,4 @@ pub fn Story.diary(self) -> Text {
   diary
 }
 
-fn names(some_sounds: [Sound]) -> Text {
-  some_sounds.map(sound => sound.name.replace("_", " ")).join(", ")
-}
+fn names(some_sounds: [Sound]) -> Text { some_sounds.map(sound => sound.title()).join(", ") }

@@ -1,0 +1,59 @@
+// A fitting has to let the sounds in as the story does: the buses first, and the whistle last.
+import ./fitting { Refusal }
+import ./hearing { Heard }
+import ./sounds { Sound, Soundscape }
+import ./walk { Week }
+
+fn is_heard_in(heard: [Heard], sound: Sound, week: Int) -> Bool {
+  heard.any(note => note.arrival.note.sound == sound and note.week == week)
+}
+
+fn first_before(heard: [Heard], sound: Sound, week: Int) -> Heard? {
+  heard.first_where(note => note.arrival.note.sound == sound and note.week < week)
+}
+
+// Fails at the first check that isn't met, and names the first sound at fault.
+pub fn check_hearing(street: Soundscape, heard: [Heard], last: Week) {
+  for sound in Sound.all {
+    if sound == :buses and not is_heard_in(heard, sound, 1) {
+      fail too_faint(street, sound, "in week 1")
+    }
+
+    if sound != :buses and is_heard_in(heard, sound, 1) { fail too_soon(street, sound, 1) }
+  }
+
+  if first_before(heard, :whistle, last) is some(note) {
+    fail too_soon(street, :whistle, note.week)
+  }
+
+  if not is_heard_in(heard, :whistle, last) { fail too_faint(street, :whistle, "in the last walk") }
+
+  for sound in Sound.all {
+    if sound != :whistle and first_before(heard, sound, last) is none {
+      fail too_faint(street, sound, "before the last walk")
+    }
+  }
+}
+
+fn too_faint(street: Soundscape, sound: Sound, when: Str) -> Refusal {
+  Refusal {
+    message: "she has to hear the {sound.title()} {when}, and doesn't. "
+      + "Lower the {sound.pitch.name} level to {street.loudest(sound)} dB or less by then",
+  }
+}
+
+fn too_soon(street: Soundscape, sound: Sound, week: Week) -> Refusal {
+  until = if sound == :whistle { "the last walk" } else { "a later week" }
+  Refusal {
+    message: "she hears the {sound.title()} in week {week}, which is too soon. "
+      + "Keep the {sound.pitch.name} level above {street.loudest(sound)} dB until {until}",
+  }
+}
+
+pub fn unsettled(sound: Sound) -> Refusal {
+  Refusal {
+    message: "the {sound.title()} won't have settled before the last walk begins. "
+      + "She only starts learning in the week after she has heard the whole street, "
+      + "so let its sounds in sooner or more clearly, or put the last walk in a later week",
+  }
+}
