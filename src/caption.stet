@@ -13,14 +13,32 @@ import ./walk { Time, Week }
 const top = 50.8
 const width = F64(street.columns)
 
-table words(week: Week) -> (Str, Str) {
-  1    => ("Week one", "Only the buses.")
-  2    => ("Week two", "Somebody has a cello.")
-  3    => ("Week three", "So there are still sparrows.")
-  4    => ("Week four", "It is all far too much.")
-  5    => ("Week five", "One thing at a time.")
-  6    => ("Week six", "Every sound has its own door.")
-  else => ("Week seven", "He has been whistling the whole time.")
+const week_names = ["one", "two", "three", "four", "five", "six", "seven", "eight", "nine", "ten"]
+
+pub table Line | words: Str {
+  buses        | "Only the buses."
+  cello        | "Somebody has a cello."
+  sparrows     | "So there are still sparrows."
+  too_much     | "It is all far too much."
+  one_thing    | "One thing at a time."
+  own_door     | "Every sound has its own door."
+  whistle      | "He has been whistling the whole time."
+  blank        | ""
+}
+
+// A walk between the first and the last takes the first of these that comes true during it.
+const news = [Line.too_much, :own_door, :one_thing, :sparrows, :cello]
+
+pub fn Line.of(story: Story, week: Week) -> Line {
+  if week == 1 { return :buses }
+  if week == story.aid.last_week() { return :whistle }
+
+  // Each walk has its own lessons, so that line can be news more than once.
+  end = Time { week, tick: walk.ticks - 1 }
+  news.first_where(line => {
+    line.is_due(story, end)
+      and (line == :one_thing or not line.is_due(story, Time { ..end, week: week - 1 }))
+  }) else :blank
 }
 
 // The last line waits until the viewer has had time to wonder about the yellow dots.
@@ -28,23 +46,26 @@ const last_line_tick = 150
 
 const fade_ticks = 18
 
-// No line is due before it's true. Those of weeks 1 and 3 are true before their walks begin.
-fn is_line_due(story: Story, now: Time) -> Bool {
-  match now.week {
-    1 | 3 => true
-    2 => story.has_met(:cello, now)
-    4 => story.strain(now) == 1.0
-    5 => story.lessons.any(lesson => now.since(lesson.time()) >= 0)
-    6 => Sound.all.all(sound => sound == :whistle or story.settled(sound, now) == 1.0)
-    else => now.tick >= last_line_tick
+// No line is due before it's true.
+fn Line.is_due(self, story: Story, now: Time) -> Bool {
+  match self {
+    // If she has heard a bus by the first frame, the film opens with its line in full.
+    :buses => story.has_met(:buses, Time { ..now, tick: max(now.tick, 0) })
+    :cello => story.has_met(:cello, now)
+    :sparrows => story.has_met(:sparrows, now)
+    :too_much => story.strain(now) == 1.0
+    :one_thing =>
+      story.lessons.any(lesson => lesson.week == now.week and lesson.arrival.tick <= now.tick)
+    :own_door => Sound.all.all(sound => sound == :whistle or story.settled(sound, now) == 1.0)
+    :whistle => now.tick >= last_line_tick
+    :blank => false
   }
 }
 
 // A line fades in by how long it has been due. Once due, it stays so for the rest of its walk.
-fn line_shown(story: Story, now: Time) -> F64 {
+fn Line.shown(self, story: Story, now: Time) -> F64 {
   var ticks_due = 0
-  while ticks_due < fade_ticks
-      and is_line_due(story, Time { ..now, tick: now.tick - ticks_due - 1 }) {
+  while ticks_due < fade_ticks and @is_due(story, Time { ..now, tick: now.tick - ticks_due - 1 }) {
     ticks_due += 1
   }
 
@@ -53,12 +74,13 @@ fn line_shown(story: Story, now: Time) -> F64 {
 
 pub fn draw(edit canvas: Picture, story: Story, now: Time) {
   canvas.fill(shapes.box(0.0, top, width, F64(street.rows) - top), palette.paper)
-  (title, line) = words(now.week)
+  title = "Week {week_names[now.week - 1]}"
+  line = Line.of(story, now.week)
   canvas.fill(lettering.write(title, point(2.0, top + 1.1), 1.0), 0xc4566a)
   canvas.fill(
-    lettering.write(line, point(14.5, top + 1.1), 1.0),
+    lettering.write(line.words, point(14.5, top + 1.1), 1.0),
     palette.ink,
-    line_shown(story, now),
+    line.shown(story, now),
   )
 
   for i, sound in Sound.all {
@@ -75,7 +97,7 @@ pub fn draw(edit canvas: Picture, story: Story, now: Time) {
 }
 
 test "each week's words fit before the row of sounds" {
-  (title, line) = words(each(1..=7))
+  (title, line) = ("Week {each(week_names)}", each(Line.all).words)
   expect lettering.write(title, point(2.0, 0.0), 1.0).outlines
     .all(part => part.all(p => p.x < 13.5))
   expect lettering.write(line, point(14.5, 0.0), 1.0).outlines

@@ -1,3 +1,4 @@
+import ./fitting { fitting_of, patient, quick }
 import ./hearing { Heard }
 import ./picture { Mark }
 import ./story { hearing_only }
@@ -41,9 +42,16 @@ test "the row shows a sound from the frame that she first hears it, and never be
 test "each week has its own words, and the last line doesn't give the whistle away too soon" {
   story = Story.tell()
   for week in 1..=story.aid.last_week() {
-    (title, line) = words(week)
-    expect title == "Week {["one", "two", "three", "four", "five", "six", "seven"][week - 1]}"
-    expect line.contains("whistl") == (week == 7)
+    title = "Week {["one", "two", "three", "four", "five", "six", "seven"][week - 1]}"
+    line = [
+      "Only the buses.",
+      "Somebody has a cello.",
+      "So there are still sparrows.",
+      "It is all far too much.",
+      "One thing at a time.",
+      "Every sound has its own door.",
+      "He has been whistling the whole time.",
+    ][week - 1]
     for tick in [0, 120, 239] {
       marks = marks_at(story, Time { week, tick })
       expect marks[1].shape == lettering.write(title, point(2.0, top + 1.1), 1.0)
@@ -73,14 +81,38 @@ test "a line waits for its moment in the story, and then takes 18 frames to fade
 
 fn frame_of(note: Heard) -> Int { (note.week - 1) * walk.ticks + note.arrival.tick }
 
-// The frame in which the line of a week that waits comes true, if it ever does.
-fn comes_true(story: Story, week: Week) -> Int? {
-  match week {
-    2 => story.heard.filter(note => note.sound() == :cello).map(note => frame_of(note)).min()
-    4 => walk.frames(7, 4, 1).first_where(frame => story.strain(Time.of_frame(frame)) == 1.0)
-    5 => story.lessons.map(note => frame_of(note)).min()
-    6 if story.lessons.size == 11 => story.lessons.map(note => frame_of(note) + 30).max()
-    else => none
+fn first_heard(story: Story, sound: Sound) -> Time? {
+  story.heard.first_where(note => note.sound() == sound).map(note => note.time())
+}
+
+// The line of a walk between the first and the last, and the moment that it comes true.
+fn news_of(story: Story, week: Week) -> (Line, Time)? {
+  moments = walk.frames(story.aid.last_week(), none, 1).map(frame => Time.of_frame(frame))
+  starts = story.lessons.map(note => frame_of(note))
+  last_door = if starts.size == 11 { moments.get(starts[10] + 30) } else { none }
+  for (line, moment) in [
+    (Line.too_much, moments.first_where(now => story.strain(now) == 1.0)),
+    (Line.own_door, last_door),
+    (Line.one_thing, story.lessons.first_where(note => note.week == week).map(note => note.time())),
+    (Line.sparrows, first_heard(story, :sparrows)),
+    (Line.cello, first_heard(story, :cello)),
+  ] {
+    if moment is some(then) and then.week == week { return (line, then) }
+  }
+
+  none
+}
+
+// Looks at every frame of each walk between the first and the last.
+pub fn expect_true_lines(story: Story) {
+  for week in 2..story.aid.last_week() {
+    happened = news_of(story, week)
+    line = Line.of(story, week)
+    expect line == (happened?.0 else :blank)
+    for tick in 0..walk.ticks {
+      expected = happened.map(((_, then)) => shapes.ease(F64(tick - then.tick) / 18.0)) else 0.0
+      expect line_opacity(story, (week - 1) * walk.ticks + tick) == expected
+    }
   }
 }
 
@@ -100,13 +132,49 @@ fn retellings() -> List<Story> {
 
 test "whatever she hears, a line is blank until it's true, and then fades in and stays" {
   set_time_limit(120s)
-  week: Week = each(2, 4, 5, 6)
-  for story in retellings() {
-    moment = comes_true(story, week)
-    for frame in walk.frames(7, week, 1) {
-      expected = if moment is some(first) { shapes.ease(F64(frame - first) / 18.0) } else { 0.0 }
-      expect line_opacity(story, frame) == expected
-    }
+  for story in retellings() { expect_true_lines(story) }
+}
+
+test "each walk of another fitting takes the first line that applies, or none" {
+  (aid, expected) = each(
+    (quick(), "buses too_much one_thing own_door blank whistle"),
+    (patient(), "buses blank cello sparrows blank too_much one_thing own_door blank whistle"),
+    (
+      fitting_of([
+        [1, 50, 85, 90, 95],
+        [2, 50, 61, 60, 95],
+        [3, 44, 30, 24, 24],
+        [6, 10, 10, 10, 10],
+      ]),
+      "buses sparrows too_much one_thing own_door whistle",
+    ),
+  )
+  story = Story.tell(aid)
+  expect List.filled_by(aid.last_week(), i => Line.of(story, i + 1).name).join(" ") == expected
+  expect_true_lines(story)
+}
+
+test "the weeks after the seventh have their names, and the last line moves to the last of them" {
+  (week, title, line) = each(
+    (7, "Week seven", "One thing at a time."),
+    (8, "Week eight", "Every sound has its own door."),
+    (9, "Week nine", ""),
+    (10, "Week ten", "He has been whistling the whole time."),
+  )
+  story = Story.tell(patient())
+  marks = marks_at(story, Time { week, tick: 239 })
+  expect marks[1].shape == lettering.write(title, point(2.0, top + 1.1), 1.0)
+  expect marks[2].shape == lettering.write(line, point(14.5, top + 1.1), 1.0)
+  expect line_opacity(story, 2160 + 150) == 0.0 and line_opacity(story, 2160 + 168) == 1.0
+}
+
+test "the first line waits for a bus only if she has heard none by the first frame" {
+  (low, last_blank) = each((89, -18), (90, 11), (94, 30))
+  story = Story.tell(fitting_of([[1, low, 85, 90, 95], [2, 44, 30, 24, 24], [5, 44, 30, 12, 20]]))
+  for frame in 0..walk.ticks {
+    opacity = line_opacity(story, frame)
+    expect opacity == shapes.ease(F64(frame - last_blank) / 18.0)
+    if opacity > 0.0 { expect story.has_met(:buses, Time.of_frame(frame)) }
   }
 }
 

@@ -16,7 +16,7 @@ import ./sounds { Sound }
 import ./story { Story }
 import ./street { House }
 import ./surprises { Surprise }
-import ./walk { Bus, Frame, Time }
+import ./walk { Bus, Time }
 
 pub type Width = Int where 16 <= it <= 7680, "a width is from 16 to 7680 pixels"
 
@@ -137,11 +137,26 @@ pub fn frame(story: Story, now: Time, width: Width) -> Image {
   raster.paint(compose(story, now), width, height, F64(width) / F64(street.columns))
 }
 
-// A moment from each week, and the last frame.
-const highlights: List<Frame> = [40, 400, 600, 870, 1098, 1370, 1545, 1679]
+// The moment of a walk that best shows what its line is about.
+table best_tick(line: caption.Line) -> Int {
+  :buses              => 40
+  :cello              => 160
+  :sparrows or :blank => 120
+  :too_much           => 150
+  :one_thing          => 138
+  :own_door           => 170
+  :whistle            => 105
+}
+
+// A moment from each walk, and the last frame.
+fn highlights(story: Story) -> List<Time> {
+  last = story.aid.last_week()
+  List.filled_by(last, i => Time { week: i + 1, tick: best_tick(caption.Line.of(story, i + 1)) })
+    + [Time { week: last, tick: walk.ticks - 1 }]
+}
 
 // The whole story on one page, two frames to a row.
 pub fn sheet(story: Story, width: Width) -> Image {
-  panels = parallel.map(highlights, number => frame(story, Time.of_frame(number), width))
+  panels = parallel.map(highlights(story), now => frame(story, now, width))
   raster.tile(panels, 2, width / 48, palette.paper)
 }

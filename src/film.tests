@@ -327,10 +327,25 @@ test "a frame is the whole scene through the camera, and then the fade and the c
 
 test "the sheet has a frame from each week in order, and then the last frame" {
   story = Story.tell()
-  moments = highlights.map(number => Time.of_frame(number))
-  expect moments.map(now => now.week) == [1, 2, 3, 4, 5, 6, 7, 7] and highlights[7] == 1679
+  moments = [40, 400, 600, 870, 1098, 1370, 1545, 1679].map(number => Time.of_frame(number))
+  expect moments.map(now => now.week) == [1, 2, 3, 4, 5, 6, 7, 7]
   expect sheet(story, 48)
     == raster.tile(moments.map(now => frame(story, now, 48)), 2, 1, palette.paper)
+}
+
+test "a sheet of ten walks has eleven pictures, and paper in the twelfth place" {
+  story = Story.tell(patient())
+  moments = highlights(story)
+  expect moments.map(now => now.week) == [1, 2, 3, 4, 5, 6, 7, 8, 9, 10, 10]
+  expect moments[10] == Time.of_frame(2399)
+  paper = Image {
+    width: 48,
+    height: 27,
+    pixels: List.filled_by(48 * 27 * 3, at => picture.channels(palette.paper)[at % 3]),
+  }
+
+  expect sheet(story, 48)
+    == raster.tile(moments.map(now => frame(story, now, 48)) + [paper], 2, 1, palette.paper)
 }
 
 test "the light dips gradually between two walks" {

@@ -12,7 +12,7 @@ import ./walk { Time }
 type Command =
   | film(Reel)    // save the run of PPM frames, to be shown at 12 a second
   | frame(Still)  // save one frame as a PPM
-  | sheet(Sheet)  // save eight frames that tell the story, as one PPM
+  | sheet(Sheet)  // save a frame from each walk, and the last, as one PPM
   | sound(Track)  // save what she hears as a WAV, in time with the frames
   | diary         // print what she hears and learns in each week
   | aid           // print how the aid is set in each week
