@@ -2,7 +2,10 @@
 import ./sounds { Pitch }
 import ./walk { Week }
 
-pub type Level = Int where 10 <= it <= 120
+const lowest_level = 10
+const highest_level = 120
+
+pub type Level = Int where lowest_level <= it <= highest_level
 
 // The quietest level that she hears at each pitch, in decibels, with the aid as it's set.
 pub data Setting { low: Level, middle: Level, high: Level, highest: Level }
@@ -73,4 +76,73 @@ pub fn Fitting.to_text(self) -> Text {
   }
 
   text
+}
+
+const separators = ascii_set(" \t")
+
+// Reads the form that `to_text` writes. Fails with a Refusal at the first bad line.
+pub fn Fitting.parse(text: Str) -> Fitting {
+  var adjustments = List<Adjustment>()
+  for index, line in text.lines() {
+    fields = line.cut('#').0.split_in(separators).filter(field => not field.is_empty())
+    if fields.is_empty() { continue }
+    adjustments.push(next_adjustment(adjustments, fields) catch e {
+      fail Refusal { message: "line {index + 1}: {e.message}" }
+    })
+  }
+
+  if adjustments.is_empty() {
+    fail Refusal { message: "it has no settings. Run `street aid` for some to start from" }
+  }
+
+  Fitting { adjustments }
+}
+
+fn next_adjustment(so_far: [Adjustment], fields: [Str]) -> Adjustment {
+  [week, low, middle, high, highest] = fields else fail Refusal {
+    message: "it needs five numbers (week, low, middle, high and highest), and has {fields.size}",
+  }
+
+  next = Adjustment {
+    week: number_in(week, "the week", 1, walk.max_weeks),
+    setting: Setting {
+      low: level_in(low, :low),
+      middle: level_in(middle, :middle),
+      high: level_in(high, :high),
+      highest: level_in(highest, :highest),
+    },
+  }
+
+  if so_far.last() is some(previous) {
+    next.check_after(previous)
+  } else if next.week != 1 {
+    fail Refusal { message: "the first week has to be 1, and not {next.week}" }
+  }
+
+  next
+}
+
+fn Adjustment.check_after(self, previous: Adjustment) {
+  if @week <= previous.week {
+    fail Refusal { message: "the weeks have to rise, but {@week} comes after {previous.week}" }
+  }
+
+  for pitch in Pitch.all {
+    (before, after) = (previous.setting.level(pitch), @setting.level(pitch))
+    if after > before {
+      fail Refusal {
+        message: "the {pitch.name} level rises from {before} to {after} dB. "
+          + "It can only stay the same or fall",
+      }
+    }
+  }
+}
+
+fn level_in(field: Str, pitch: Pitch) -> Level {
+  number_in(field, "the {pitch.name} level", lowest_level, highest_level)
+}
+
+fn number_in(field: Str, name: Str, least: Int, most: Int) -> Int {
+  if field.parse_digits(10) is some(number) and least <= number <= most { return number }
+  fail Refusal { message: "{name} has to be a whole number from {least} to {most}" }
 }

@@ -30,3 +30,75 @@ test "a week that isn't listed keeps the setting before it" {
   expect List.filled_by(7, i => aid.setting(i + 1).high) == [90, 80, 38, 24, 24, 24, 12]
   expect Pitch.all.map(pitch => Int(aid.setting(2).level(pitch))) == [48, 42, 80, 90]
 }
+
+test "blank lines, comments, tabs and other editors' line endings are all read" {
+  text = each(
+    "1 50 85 90 95\n2 44 40 45 45\n6 44 30 20 45\n",
+    "# 1 2 3\n\n \t1\t50  85 90 95 \n \t\n2 44 40 45 45# 7 # 8\n06 44 30 20 45",
+    "\u{feff}1 50 85 90 95\r\n\r\n2 44 40 45 45\r\n6 44 30 20 45\r\n",
+  )
+  expect Fitting.parse(text) == quick()
+}
+
+test "the weeks and the levels can reach their limits, and a level can stay the same" {
+  expect Fitting.parse("1 120 120 10 120\n10 10 120 10 10")
+    == fitting_of([[1, 120, 120, 10, 120], [10, 10, 120, 10, 10]])
+}
+
+test "a bad line is named by its place in the file, with what's wrong" {
+  five = "it needs five numbers (week, low, middle, high and highest), and has"
+  week = "the week has to be a whole number from 1 to 10"
+  level = "level has to be a whole number from 10 to 120"
+  fall = "dB. It can only stay the same or fall"
+  for (line, problem) in [
+    ("3 50 85 90", "{five} 4"),
+    ("3 50 85 90 95 95", "{five} 6"),
+    ("3 50 85 # 90 95", "{five} 3"),
+    ("3,50,85,90,95", "{five} 1"),
+    ("0 50 85 90 95", "{week}"),
+    ("11 50 85 90 95", "{week}"),
+    ("99999999999999999999 50 85 90 95", "{week}"),
+    ("3 9 85 90 95", "the low {level}"),
+    ("3 50 121 90 95", "the middle {level}"),
+    ("3 50 85 -90 95", "the high {level}"),
+    ("3 50 85 90 94.5", "the highest {level}"),
+    ("2 50 85 90 95", "the weeks have to rise, but 2 comes after 2"),
+    ("1 50 85 90 95", "the weeks have to rise, but 1 comes after 2"),
+    ("3 51 85 90 95", "the low level rises from 50 to 51 {fall}"),
+    ("3 50 86 90 95", "the middle level rises from 85 to 86 {fall}"),
+    ("3 50 85 91 95", "the high level rises from 90 to 91 {fall}"),
+    ("3 50 85 90 96", "the highest level rises from 95 to 96 {fall}"),
+  ] {
+    expect Fitting.parse("# mine\n1 99 99 99 99\n\n2 50 85 90 95\n{line}\nworse\n") fails Refusal {
+      message: "line 5: {problem}",
+    }
+  }
+}
+
+expect Fitting.parse("\n2 50 85 90 95") fails Refusal {
+  message: "line 2: the first week has to be 1, and not 2",
+}
+
+test "a file with no settings is refused" {
+  expect Fitting.parse(each("", "\n \n", "# 1 50 85 90 95\n")) fails Refusal {
+    message: "it has no settings. Run `street aid` for some to start from",
+  }
+}
+
+test "any fitting reads back from its text" (first: Setting, later: List<(Bool, Setting)>) {
+  var adjustments: List<Adjustment> = [Adjustment { week: 1, setting: first }]
+  for i, (is_listed, wanted) in later.first_items(9) {
+    had = adjustments[adjustments.size - 1].setting
+    setting = Setting {
+      low: min(had.low, wanted.low),
+      middle: min(had.middle, wanted.middle),
+      high: min(had.high, wanted.high),
+      highest: min(had.highest, wanted.highest),
+    }
+
+    if is_listed { adjustments.push(Adjustment { week: i + 2, setting }) }
+  }
+
+  aid = Fitting { adjustments }
+  expect Fitting.parse(aid.to_text()) == aid
+}

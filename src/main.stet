@@ -3,12 +3,17 @@ import io
 import parallel
 import system
 import ./film { Width }
-import ./fitting
+import ./fitting { Fitting, Refusal }
 import ./soundtrack
 import ./story { Story }
 import ./walk { Time }
 
 // The Street Comes Back: a walk to the bakery, painted by the sounds that reach her.
+data Options {
+  aid: cli.File?,  // follow this fitting, in the form that `aid` prints
+  command: Command,
+}
+
 type Command =
   | film(Reel)    // save the run of PPM frames, to be shown at 12 a second
   | frame(Still)  // save one frame as a PPM
@@ -41,7 +46,7 @@ data Track {
   out: cli.File?,  // where to save it, in place of standard output
 }
 
-Command is cli.Cli
+Options is cli.Cli { aid as "--aid FILE", command as "COMMAND" }
 Reel is cli.Cli { folder as "FOLDER", step as "--every N" }
 Still is cli.Cli { number as "NUMBER", out as "-o --out FILE" }
 Sheet is cli.Cli { out as "-o --out FILE" }
@@ -83,9 +88,16 @@ fn save_still(story: Story, still: Still) {
   save(still.out, film.frame(story, Time.of_frame(still.number), still.width).to_ppm())
 }
 
-fn run(command: Command) {
-  story = Story.tell()
-  match command {
+fn read_fitting(file: cli.File?) -> Fitting {
+  given = file else return Fitting.usual()
+
+  // A comment needn't be UTF-8.
+  Fitting.parse(io.read(given.path()).utf8_lossy())
+}
+
+fn run(options: Options) {
+  story = Story.tell(read_fitting(options.aid))
+  match options.command {
     :film(reel) => save_film(story, reel)
     :frame(still) => save_still(story, still)
     :sheet(sheet) => save(sheet.out, film.sheet(story, sheet.width).to_ppm())
@@ -96,11 +108,11 @@ fn run(command: Command) {
 }
 
 fn main() -> u8 {
-  command = cli.read<Command>("street") catch e { return cli.report(e) }
-  run(command) catch e {
+  options = cli.read<Options>("street") catch e { return cli.report(e) }
+  run(options) catch e {
     return match e {
       cli.Error(wrong) => cli.report(wrong)
-      fitting.Refusal(refusal) => io.report(2, "street: {system.unquoted_line(refusal.message)}")
+      Refusal(refusal) => io.report(2, "street: --aid: {system.unquoted_line(refusal.message)}")
       io.Error(failure) => io.report(1, "street: {failure}")
     }
   }

@@ -163,3 +163,106 @@ test "aid prints the usual fitting" with scenarios {
     expect run_command("aid") == CommandResult { stdout: "{expected}\n" }
   })
 }
+
+const patient_text = """
+  # A patient fitting
+  1 50 85 90 95
+  2 50 66 90 95
+  3 48 42 80 90
+
+  4\t46 38 38 80  # the birds
+  6 44 30 24 24
+  10 44 30 12 20
+  """
+
+test "the diary follows a patient fitting for ten weeks" with scenarios {
+  expected = """
+    Week 1: she hears 30 of the 900 notes that come her way.
+      New: buses.
+    Week 2: she hears 34 of the 900 notes that come her way.
+      New: dog.
+    Week 3: she hears 86 of the 900 notes that come her way.
+      New: bell, cello.
+    Week 4: she hears 316 of the 900 notes that come her way.
+      New: hammer, sparrows, chain.
+    Week 5: she hears 316 of the 900 notes that come her way.
+    Week 6: she hears 539 of the 900 notes that come her way.
+      New: cups, scissors, watering can, paper bag.
+      It's far too much.
+    Week 7: she hears 539 of the 900 notes that come her way.
+      Learned: sparrows, dog, watering can, cups, chain, buses, paper bag.
+    Week 8: she hears 539 of the 900 notes that come her way.
+      Learned: cello, hammer, bell, scissors.
+    Week 9: she hears 539 of the 900 notes that come her way.
+    Week 10: she hears 690 of the 900 notes that come her way.
+      New: whistle.
+    """
+  with_tool(() => {
+    write_file("patient.txt", patient_text)
+    expect run_command("diary --aid patient.txt") == CommandResult { stdout: "{expected}\n" }
+  })
+}
+
+test "frame and film reach the end of a longer fitting" with scenarios {
+  expected = film.frame(Story.tell(fitting.patient()), Time { week: 10, tick: 239 }, 960).to_ppm()
+  with_tool(() => {
+    write_file("patient.txt", patient_text)
+    expect run_command("frame 2399 --aid patient.txt -o 2399.ppm") == CommandResult {}
+    is_same = read_file_bytes("2399.ppm") == expected
+    expect is_same
+    expect run_command("film out --aid patient.txt --week 10 --every 239 --width 16")
+      == CommandResult {}
+    for number in [2160, 2399] { expect is_ppm("out/{number}.ppm", 16, 9) }
+  })
+}
+
+test "a shorter fitting's film ends sooner" with scenarios {
+  (arguments, exit_code) = each(
+    ("frame 1439 --width 16 -o a", 0),
+    ("frame 1440 --width 16 -o a", 2),
+    ("film a --week 6 --every 240 --width 16", 0),
+    ("film a --week 7 --every 240 --width 16", 2),
+  )
+  with_tool(() => {
+    write_file("quick.txt", fitting.quick().to_text())
+    expect Int(run_command("{arguments} --aid quick.txt").exit_code) == exit_code
+    expect (is_ppm("a", 16, 9) or is_ppm("a/1200.ppm", 16, 9)) == (exit_code == 0)
+  })
+}
+
+test "aid prints a fitting's lines without its comments, whatever bytes those hold" with scenarios {
+  lines = "1 50 85 90 95\n2 44 30 24 24\n3 44 30 24 24\n5 44 30 12 20\n"
+  with_tool(() => {
+    write_file("fit.txt", concat(["# caf", [u8(0xe9)], "\n", lines]))
+    expect run_command("aid --aid fit.txt")
+      == CommandResult { stdout: "# week low middle high highest\n{lines}" }
+  })
+}
+
+test "a refused fitting exits with 2, and prints and saves nothing" with scenarios {
+  set_time_limit(120s)
+  (text, fault) = each(
+    (
+      "# week low middle high highest\n1 50 85 90 95\n\n2 48 42 80 90\n3 46 43 38 80\n4 44 30 24 24\n7 44 30 12 20\n",
+      "line 5",
+    ),
+    ("1 50 85 90 95\n2 48 42 80 90\n4 44 30 20 24\n7 44 30 12 20\n", "whistle"),
+    ("1 50 85 90 95\n2 44 30 24 24\n4 44 30 12 20\n", "bell"),
+    ("", "no settings"),
+  )
+  with_tool(() => {
+    write_file("fit.txt", text)
+    for command in ["aid", "diary", "sound", "frame 0 -o a", "sheet -o a", "film a"] {
+      result = run_command("{command} --aid fit.txt")
+      expect result.exit_code == 2 and result.stdout == "" and result.stderr.contains(fault)
+      expect read_file_bytes("a") is none and read_file_bytes("a/0000.ppm") is none
+    }
+  })
+}
+
+test "a fitting that can't be read exits with 1" with scenarios {
+  with_tool(() => {
+    result = run_command("diary --aid missing.txt")
+    expect result.exit_code == 1 and result.stdout == "" and result.stderr.contains("missing.txt")
+  })
+}
