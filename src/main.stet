@@ -21,6 +21,7 @@ type Command =
   | sound(Track)  // save what she hears as a WAV, in time with the frames
   | diary         // print what she hears and learns in each week
   | aid           // print how the aid is set in each week
+  | chart         // print each sound's level, and how many of its notes she hears in each week
 
 type Step = Int where it >= 1, "must be at least 1"
 
@@ -104,6 +105,7 @@ fn run(options: Options) {
     :sound(track) => save(track.out, soundtrack.to_wav(story))
     :diary => io.write_stdout(story.diary())
     :aid => io.write_stdout(story.aid.to_text())
+    :chart => io.write_stdout(story.chart())
   }
 }
 

@@ -252,7 +252,7 @@ test "a refused fitting exits with 2, and prints and saves nothing" with scenari
   )
   with_tool(() => {
     write_file("fit.txt", text)
-    for command in ["aid", "diary", "sound", "frame 0 -o a", "sheet -o a", "film a"] {
+    for command in ["aid", "chart", "diary", "sound", "frame 0 -o a", "sheet -o a", "film a"] {
       result = run_command("{command} --aid fit.txt")
       expect result.exit_code == 2 and result.stdout == "" and result.stderr.contains(fault)
       expect read_file_bytes("a") is none and read_file_bytes("a/0000.ppm") is none
@@ -264,5 +264,46 @@ test "a fitting that can't be read exits with 1" with scenarios {
   with_tool(() => {
     result = run_command("diary --aid missing.txt")
     expect result.exit_code == 1 and result.stdout == "" and result.stderr.contains("missing.txt")
+  })
+}
+
+test "chart has a line for each sound" with scenarios {
+  expected = """
+    buses (low, 94 dB): 30 30 30 30 30 30 30 of 30
+    bell (middle, 65 dB): 0 10 10 11 11 11 11 of 11
+    cello (middle, 61 dB): 0 24 25 27 27 27 27 of 37
+    dog (middle, 66 dB): 0 22 22 22 22 22 22 of 22
+    hammer (high, 55 dB): 0 0 30 30 30 30 30 of 49
+    sparrows (high, 60 dB): 0 0 145 150 150 150 150 of 233
+    chain (high, 54 dB): 0 0 54 67 67 67 68 of 73
+    cups (highest, 57 dB): 0 0 0 39 39 39 39 of 64
+    scissors (highest, 50 dB): 0 0 0 48 48 48 48 of 81
+    watering can (highest, 49 dB): 0 0 0 34 34 34 34 of 69
+    paper bag (highest, 56 dB): 0 0 0 81 81 81 81 of 81
+    whistle (high, 20 dB): 0 0 0 0 0 0 150 of 150
+    """
+  with_tool(() => {
+    expect run_command("chart") == CommandResult { stdout: "{expected}\n" }
+  })
+}
+
+test "chart follows a quick fitting" with scenarios {
+  expected = """
+    buses (low, 94 dB): 30 30 30 30 30 30 of 30
+    bell (middle, 65 dB): 0 10 10 10 10 11 of 11
+    cello (middle, 61 dB): 0 24 24 24 24 27 of 37
+    dog (middle, 66 dB): 0 22 22 22 22 22 of 22
+    hammer (high, 55 dB): 0 30 30 30 30 30 of 49
+    sparrows (high, 60 dB): 0 141 141 141 141 150 of 233
+    chain (high, 54 dB): 0 34 34 34 34 68 of 73
+    cups (highest, 57 dB): 0 39 39 39 39 39 of 64
+    scissors (highest, 50 dB): 0 48 48 48 48 48 of 81
+    watering can (highest, 49 dB): 0 25 25 25 25 25 of 69
+    paper bag (highest, 56 dB): 0 81 81 81 81 81 of 81
+    whistle (high, 20 dB): 0 0 0 0 0 150 of 150
+    """
+  with_tool(() => {
+    write_file("quick.txt", "1 50 85 90 95\n2 44 40 45 45\n6 44 30 20 45\n")
+    expect run_command("chart --aid quick.txt") == CommandResult { stdout: "{expected}\n" }
   })
 }

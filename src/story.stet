@@ -280,4 +280,19 @@ pub fn Story.diary(self) -> Text {
   diary
 }
 
+// A line on each sound, with how many of its notes she hears in each week.
+pub fn Story.chart(self) -> Text {
+  var chart = ""
+  for sound in Sound.all {
+    chart.add("{sound.title()} ({sound.pitch.name}, {@street.loudest(sound)} dB):")
+    for week in 1..=@aid.last_week() {
+      chart.add(" {@heard.count(note => note.week == week and note.sound() == sound)}")
+    }
+
+    chart.add(" of {@street.arrivals.count(arrival => arrival.note.sound == sound)}\n")
+  }
+
+  chart
+}
+
 fn names(some_sounds: [Sound]) -> Text { some_sounds.map(sound => sound.title()).join(", ") }
