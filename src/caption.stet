@@ -1,17 +1,19 @@
-// The paper margin under the picture. It has a line for the week, and a row of the sounds that she
-// has met so far.
+// The paper margin under the picture. It has a line for the week, how the aid is set, and a row of
+// the sounds that she has met so far.
+import ./fitting { Fitting, Level }
 import ./lettering
 import ./motifs
 import ./palette
 import ./picture { Picture }
 import ./shapes { point }
-import ./sounds { Sound }
+import ./sounds { Pitch, Sound }
 import ./story { Story }
 import ./street
 import ./walk { Time, Week }
 
 const top = 50.8
 const width = F64(street.columns)
+const label_color: picture.Color = 0xc4566a
 
 const week_names = ["one", "two", "three", "four", "five", "six", "seven", "eight", "nine", "ten"]
 
@@ -72,17 +74,36 @@ fn Line.shown(self, story: Story, now: Time) -> F64 {
   shapes.ease(F64(ticks_due) / F64(fade_ticks))
 }
 
+// The bars grow to a new setting over this many ticks.
+const growing_ticks = 18.0
+
+// The scale is the same in every fitting, or a later week's setting would move an earlier one's
+// bars.
+fn bar_height(level: Level) -> F64 { 0.3 + F64(120 - level) * 0.022 }
+
+fn draw_aid(edit canvas: Picture, aid: Fitting, now: Time) {
+  canvas.fill(lettering.write("Aid", point(54.8, top + 1.1), 1.0), label_color)
+  (before, after) = (aid.setting(max(now.week - 1, 1)), aid.setting(now.week))
+  grown = shapes.ease(F64(now.tick) / growing_ticks)
+  for i, pitch in Pitch.all {
+    (from, to) = (bar_height(before.level(pitch)), bar_height(after.level(pitch)))
+    height = from + (to - from) * grown
+    canvas.fill(shapes.box(58.4 + F64(i) * 1.1, top + 2.9 - height, 0.8, height), palette.ink)
+  }
+}
+
 pub fn draw(edit canvas: Picture, story: Story, now: Time) {
   canvas.fill(shapes.box(0.0, top, width, F64(street.rows) - top), palette.paper)
   title = "Week {week_names[now.week - 1]}"
   line = Line.of(story, now.week)
-  canvas.fill(lettering.write(title, point(2.0, top + 1.1), 1.0), 0xc4566a)
+  canvas.fill(lettering.write(title, point(2.0, top + 1.1), 1.0), label_color)
   canvas.fill(
     lettering.write(line.words, point(14.5, top + 1.1), 1.0),
     palette.ink,
     line.shown(story, now),
   )
 
+  draw_aid(edit canvas, story.aid, now)
   for i, sound in Sound.all {
     center = point(width - 3.0 - F64(Sound.all.size - 1 - i) * 2.5, top + 1.6)
     if not story.has_met(sound, now) {
@@ -96,10 +117,10 @@ pub fn draw(edit canvas: Picture, story: Story, now: Time) {
   }
 }
 
-test "each week's words fit before the row of sounds" {
+test "each week's words fit before the aid" {
   (title, line) = ("Week {each(week_names)}", each(Line.all).words)
   expect lettering.write(title, point(2.0, 0.0), 1.0).outlines
     .all(part => part.all(p => p.x < 13.5))
   expect lettering.write(line, point(14.5, 0.0), 1.0).outlines
-    .all(part => part.all(p => p.x < 63.0))
+    .all(part => part.all(p => p.x < 53.0))
 }

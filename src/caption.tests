@@ -18,9 +18,9 @@ test "the row shows a sound from the frame that she first hears it, and never be
   })
 
   for frame in 0..story.aid.last_week() * walk.ticks {
-    // After the paper and the words, each sound has a faint dot, or a badge and then its shape.
+    // After the paper, the words and the aid, each sound has a faint dot, or a badge and its shape.
     marks = marks_at(story, Time.of_frame(frame))
-    var at = 3
+    var at = 8
     for i, sound in Sound.all {
       if frame < first_frames[i] {
         expect marks[at].color == palette.ink and marks[at].opacity < 0.5
@@ -183,4 +183,65 @@ test "the lines of the first and third weeks show from the first frame, and are 
   expect walk.frames(7, each(1, 3), 1).all(frame => line_opacity(story, frame) == 1.0)
   expect Sound.all.filter(sound => story.has_met(sound, Time { week: 1, tick: 0 })) == [:buses]
   expect story.has_met(:sparrows, Time { week: 3, tick: 0 })
+}
+
+data Bounds { left: F64, right: F64, top: F64, bottom: F64 }
+
+fn bounds_of(mark: Mark) -> Bounds {
+  corners = mark.shape.outlines.flat_map(outline => outline)
+  (xs, ys) = (corners.map(p => p.x).sorted_by(x => x), corners.map(p => p.y).sorted_by(y => y))
+  Bounds { left: xs[0], right: xs[xs.size - 1], top: ys[0], bottom: ys[ys.size - 1] }
+}
+
+fn bar_heights(aid: Fitting, now: Time) -> List<F64> {
+  var canvas = Picture {}
+  draw_aid(edit canvas, aid, now)
+  canvas.marks[1..].map(mark => bounds_of(mark).bottom - bounds_of(mark).top)
+}
+
+test "the aid's word and bars stand apart in the margin, between the longest line and the row" {
+  aid = fitting_of([[1, 50, 85, 90, 95], [2, 44, 30, 24, 24], [5, 10, 10, 10, 10]])
+  marks = marks_at(Story.tell(aid), Time { week: 5, tick: 239 })
+  expect marks[3].shape == lettering.write("AID", point(54.8, top + 1.1), 1.0)
+  for i in 3..=8 {
+    here = bounds_of(marks[i])
+    expect here.left > bounds_of(marks[i - 1]).right + 0.25 and marks[i].opacity == 1.0
+    expect top + 0.1 < here.top and here.bottom < 53.9
+  }
+}
+
+test "each bar shows its own pitch, is taller the quieter its level, and is never invisible" {
+  pitch = each(0..4)
+  var shorter = 0.0
+  for level in reverse 10..121 {
+    var row = [1, 120, 120, 120, 120]
+    row[pitch + 1] = level
+    heights = bar_heights(fitting_of([row]), Time { week: 1, tick: 0 })
+    expect heights.size == 4 and heights[pitch] > shorter
+    shorter = heights[pitch]
+
+    // The least is three pixels at the default width.
+    for i, height in heights {
+      expect height.is_near(0.3, 0.001) == (i != pitch or level == 120)
+    }
+  }
+}
+
+test "the bars grow over the first 18 frames after an adjustment, and otherwise stand still" {
+  aid = patient()
+  for frame in 1..2400 {
+    now = Time.of_frame(frame)
+    (earlier, heights) = (bar_heights(aid, Time.of_frame(frame - 1)), bar_heights(aid, now))
+    for i, pitch in Pitch.all {
+      level = aid.setting(now.week).level(pitch)
+      is_new = now.week > 1 and level != aid.setting(now.week - 1).level(pitch)
+      if is_new and 1 <= now.tick <= 18 {
+        expect 0.0 < heights[i] - earlier[i] < 0.2
+      } else {
+        expect heights[i].is_near(earlier[i], 0.000001)
+      }
+
+      if now.tick >= 18 { expect heights[i].is_near(bar_height(level), 0.000001) }
+    }
+  }
 }
