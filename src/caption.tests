@@ -90,8 +90,11 @@ fn news_of(story: Story, week: Week) -> (Line, Time)? {
   moments = walk.frames(story.aid.last_week(), none, 1).map(frame => Time.of_frame(frame))
   starts = story.lessons.map(note => frame_of(note))
   last_door = if starts.size == 11 { moments.get(starts[10] + 30) } else { none }
+
+  // Her strain may fill during the seconds before a walk's first frame.
+  with_lead_in = List.filled_by(week * 300, i => Time { week: i / 300 + 1, tick: i % 300 - 60 })
   for (line, moment) in [
-    (Line.too_much, moments.first_where(now => story.strain(now) == 1.0)),
+    (Line.too_much, with_lead_in.first_where(now => story.strain(now) == 1.0)),
     (Line.own_door, last_door),
     (Line.one_thing, story.lessons.first_where(note => note.week == week).map(note => note.time())),
     (Line.sparrows, first_heard(story, :sparrows)),

@@ -4,6 +4,11 @@ import ./picture { Mark }
 import ./story { hearing_only }
 import ./walk { Week }
 
+// All that's painted in some frames of a walk.
+pub fn pictures_of(story: Story, week: Week, ticks: [Int]) -> List<Picture> {
+  ticks.map(tick => compose(story, Time { week, tick }))
+}
+
 test "the street covers the whole frame" {
   image = frame(Story.tell(), Time { week: each(1, 7), tick: 0 }, 96)
   expect (image.width, image.height) == (96, 54)
