@@ -1,3 +1,4 @@
+import ./fitting { Fitting, harsh }
 import ./motifs { figure_of, middle, span }
 import ./picture { Mark }
 import ./story { hearing_only, unstrained }
@@ -216,7 +217,7 @@ test "in frame 1010 the learned sparrows are as small and few as under no strain
 test "strain changes a sound's blooms until she has learned it, and never afterwards" {
   set_time_limit(120s)
   sound = each(Sound.all.filter(sound => sound != :whistle))
-  story = Story.tell()
+  story = Story.tell(each(Fitting.usual(), harsh()))
   calm = unstrained(story, sound)
   for frame in 0..story.aid.last_week() * walk.ticks {
     now = Time.of_frame(frame)

@@ -1,4 +1,4 @@
-import ./fitting { patient }
+import ./fitting { Fitting, harsh, patient }
 import ./motifs
 import ./picture { Mark }
 import ./story { hearing_only }
@@ -7,6 +7,13 @@ import ./walk { Week }
 // All that's painted in some frames of a walk.
 pub fn pictures_of(story: Story, week: Week, ticks: [Int]) -> List<Picture> {
   ticks.map(tick => compose(story, Time { week, tick }))
+}
+
+fn walks_of(aid: Fitting, weeks: [Week]) -> List<(Fitting, Week)> { weeks.map(week => (aid, week)) }
+
+// The harsh fitting's discs are the largest and the longest lived that there can be.
+fn walks_with_discs() -> List<(Fitting, Week)> {
+  walks_of(Fitting.usual(), [1, 2, 3, 4, 5, 6, 7]) + walks_of(harsh(), [1, 3, 4])
 }
 
 test "the street covers the whole frame" {
@@ -46,8 +53,12 @@ fn is_yellowish(mark: Mark) -> Bool {
 
 test "no frame before the last week has a color that's yellow, or can mix to it" {
   set_time_limit(120s)
-  week: Week = each(1..=6)
-  story = Story.tell()
+  (aid, week) = each(
+    walks_of(Fitting.usual(), [1, 2, 3, 4, 5, 6])
+      + walks_of(patient(), [7, 8, 9])
+      + walks_of(harsh(), [3])
+  )
+  story = Story.tell(aid)
   for tick in 0..walk.ticks {
     expect not compose(story, Time { week, tick }).marks.any(mark => is_yellowish(mark))
   }
@@ -65,13 +76,14 @@ test "no pixel is yellow in the crowded fourth week" {
 
 test "in the last week the only yellow is a thread of tiny dots beside her" {
   set_time_limit(120s)
-  story = Story.tell()
+  story = Story.tell(each(Fitting.usual(), patient()))
+  week = story.aid.last_week()
   for tick in 0..walk.ticks {
-    dots = scene(story, Time { week: 7, tick }).marks.filter(mark => is_yellowish(mark))
+    dots = scene(story, Time { week, tick }).marks.filter(mark => is_yellowish(mark))
     expect dots.size >= 25 and dots.all(dot => is_yellow(picture.channels(dot.color)))
 
     // The finished frame adds just the whistle's dot in the caption.
-    finished = compose(story, Time { week: 7, tick })
+    finished = compose(story, Time { week, tick })
     expect finished.marks.count(mark => is_yellowish(mark)) == dots.size + 1
 
     her_ear = walk.her_place(F64(tick)) - point(0.0, 4.0)
@@ -247,8 +259,8 @@ fn reaches_into(drawing: Picture, disc: blooms.Disc) -> Bool {
 
 test "a disc is in front of the houses behind it, and keeps to one side of each house all its life" {
   set_time_limit(120s)
-  week: Week = each(1..=7)
-  story = Story.tell()
+  (aid, week) = each(walks_with_discs())
+  story = Story.tell(aid)
   var was_in_front = Map<(sounds.Note, Int), Bool>()
   for tick in 0..walk.ticks {
     now = Time { week, tick }
@@ -276,8 +288,8 @@ test "a disc is in front of the houses behind it, and keeps to one side of each 
 
 test "a disc in front of the lower terrace hides none of the couple, buses, neighbors or trees" {
   set_time_limit(120s)
-  week: Week = each(1..=7)
-  story = Story.tell()
+  (aid, week) = each(walks_with_discs())
+  story = Story.tell(aid)
   for tick in 0..walk.ticks {
     now = Time { week, tick }
     marks = scene(story, now).marks

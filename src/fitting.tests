@@ -25,6 +25,11 @@ pub fn quick() -> Fitting {
   fitting_of([[1, 50, 85, 90, 95], [2, 44, 40, 45, 45], [6, 44, 30, 20, 45]])
 }
 
+// This one is as loud as can be. Her strain is full for the whole of the third walk.
+pub fn harsh() -> Fitting {
+  fitting_of([[1, 10, 67, 61, 58], [2, 10, 67, 21, 10], [3, 10, 10, 21, 10], [6, 10, 10, 10, 10]])
+}
+
 test "a week that isn't listed keeps the setting before it" {
   aid = Fitting.usual()
   expect List.filled_by(7, i => aid.setting(i + 1).high) == [90, 80, 38, 24, 24, 24, 12]

@@ -7,6 +7,9 @@ fn is_high(sound: Sound) -> Bool { sound is not :buses | :bell | :cello | :dog }
 
 fn usual(week: Week) -> Setting { Fitting.usual().setting(week) }
 
+// No fitting lets her hear more than this does.
+const keenest = Setting { low: 10, middle: 10, high: 10, highest: 10 }
+
 fn sounds_heard(week: Week, arrivals: [Arrival]) -> Text {
   heard = listen(week, usual(week), arrivals)
   Sound.all
@@ -85,6 +88,7 @@ test "on the real walk she hears no high note through three cells of houses" {
   for arrival in Soundscape.simulate().arrivals {
     (from, to) = sounds.ends_of(arrival)
     if is_high(arrival.note.sound) and spread.length_indoors(from, to) >= 3.0 {
+      expect not hears(keenest, arrival.note.sound, arrival.way)
       for week in 1..=7 {
         expect not hears(usual(week), arrival.note.sound, arrival.way)
       }
@@ -103,7 +107,7 @@ test "wherever a high sound is made, she can't hear it through three cells of ho
     ear = Cell.at(walk.her_place(F64(tick)))
     way = wave.way_to(ear) else panic("there's no way")
     if spread.length_indoors(source.center(), ear.center()) >= 3.0 {
-      expect not Sound.all.any(sound => is_high(sound) and hears(usual(7), sound, way))
+      expect not Sound.all.any(sound => is_high(sound) and hears(keenest, sound, way))
     }
   }
 }

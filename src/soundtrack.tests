@@ -1,4 +1,4 @@
-import ./fitting { patient }
+import ./fitting { Fitting, patient, quick }
 import ./spread
 import ./story { hearing_only, unstrained }
 
@@ -151,7 +151,7 @@ test "the sparrows' note at frame 997 is no louder for her strain, since they ha
 test "strain lifts each note only by the share of its sound that she hasn't yet learned" {
   set_time_limit(120s)
   sound = each(Sound.all)
-  story = Story.tell()
+  story = Story.tell(each(Fitting.usual(), quick()))
   calm = unstrained(story, sound)
   for note in calm.heard {
     now = note.time()

@@ -1,4 +1,4 @@
-import ./fitting { patient, quick }
+import ./fitting { harsh, patient, quick }
 import ./sounds { Arrival, Note }
 import ./spread { Way }
 
@@ -145,4 +145,9 @@ test "she starts learning in the walk after the first that ends with her strain 
   }
 
   expect story.lessons[0].week == week + 1 and story.lessons[0].arrival.tick < 12
+}
+
+test "the harsh fitting keeps her strain full for a whole walk" {
+  story = Story.tell(harsh())
+  expect walk.frames(6, 3, 1).all(frame => story.strain(Time.of_frame(frame)) == 1.0)
 }

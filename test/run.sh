@@ -32,3 +32,35 @@ header=52494646248a660057415645666d74201000000001000100c05d000080bb0000020010006
 for week in 0 1 2 3 4 5 6; do
   [ "$(tail -c +$((45 + week * 960000)) walk.wav | head -c 960000 | tr -d '\0' | wc -c)" -gt 480000 ]
 done
+
+# Giving back what `aid` prints changes no byte of any output.
+"$PROGRAM" aid > usual.txt
+"$PROGRAM" film - --width 96 --aid usual.txt > given
+cat frames/*.ppm | cmp - given
+"$PROGRAM" sound --aid usual.txt | cmp - walk.wav
+for command in aid chart diary sheet; do
+  "$PROGRAM" $command > printed
+  "$PROGRAM" $command --aid usual.txt | cmp - printed
+done
+
+# The same holds for the longest and loudest fitting that there can be.
+printf '# ten weeks\n1 10 67 61 58\n\n2\t10 10 21 10\n10 10 10 10 10 # at last\n' > long.txt
+"$PROGRAM" aid --aid long.txt > again.txt
+for command in aid chart diary sheet 'film - --width 96 --every 7' sound; do
+  "$PROGRAM" $command --aid long.txt > printed
+  "$PROGRAM" $command --aid again.txt | cmp - printed
+done
+
+# Its soundtrack lasts for 200 seconds, and it has 2,400 frames.
+[ "$(wc -c < printed)" -eq $((44 + 200 * 24000 * 2)) ]
+"$PROGRAM" film long --aid long.txt --width 16
+[ "$(ls long | wc -l)" -eq 2400 ]
+
+# A wrong week or a refused fitting doesn't even make the folder.
+head -n 3 again.txt > short.txt
+for options in '--week 8' '--week 11 --aid long.txt' '--aid short.txt'; do
+  code=0
+  "$PROGRAM" film refused $options 2> message || code=$?
+  [ $code -eq 2 ]
+  [ ! -e refused ]
+done
