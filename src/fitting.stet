@@ -63,6 +63,14 @@ pub fn Fitting.usual() -> Fitting {
 pub fn Fitting.last_week(self) -> Week { @adjustments[@adjustments.size - 1].week }
 
 pub fn Fitting.setting(self, week: Week) -> Setting {
+  // An adjustment holds from its own week until the next one's.
+  claim every i in 0..@adjustments.size {
+    if @adjustments[i].week <= week
+        and (i + 1 == @adjustments.size or week < @adjustments[i + 1].week) {
+      result == @adjustments[i].setting
+    }
+  }
+
   latest = @adjustments.last_where(adjustment => adjustment.week <= week)
     else panic("the aid is set in the first week")
   latest.setting

@@ -12,8 +12,29 @@ fn first_before(heard: [Heard], sound: Sound, week: Int) -> Heard? {
   heard.first_where(note => note.arrival.note.sound == sound and note.week < week)
 }
 
+pub spec fn starts_with_buses(heard: [Heard]) -> Bool {
+  (any note in heard { note.week == 1 and note.arrival.note.sound == :buses })
+    and every note in heard { note.week > 1 or note.arrival.note.sound == :buses }
+}
+
+pub spec fn ends_with_whistle(heard: [Heard], last: Int) -> Bool {
+  (any note in heard { note.week == last and note.arrival.note.sound == :whistle })
+    and every note in heard { note.week >= last or note.arrival.note.sound != :whistle }
+}
+
+spec fn has_the_rest_before(heard: [Heard], last: Int) -> Bool {
+  every sound: Sound {
+    sound == :whistle or any note in heard { note.week < last and note.arrival.note.sound == sound }
+  }
+}
+
 // Fails at the first check that isn't met, and names the first sound at fault.
 pub fn check_hearing(street: Soundscape, heard: [Heard], last: Week) {
+  claim succeeds
+    == (starts_with_buses(heard)
+      and ends_with_whistle(heard, last)
+      and has_the_rest_before(heard, last))
+
   for sound in Sound.all {
     if sound == :buses and not is_heard_in(heard, sound, 1) {
       fail too_faint(street, sound, "in week 1")

@@ -59,6 +59,21 @@ pub fn Story.tell(take aid: Fitting = Fitting.usual()) -> Story {
   claim if succeeds { is_in_order(result.heard) }
   claim if succeeds { result.lessons == learn(result.heard, result.overwhelmed_in) }
 
+  // A fitting is accepted only if it begins with the buses and ends with the whistle, and every
+  // other sound has settled by the end of the walk before the last.
+  claim if succeeds {
+    result.aid == aid
+      and refusals.starts_with_buses(result.heard)
+      and refusals.ends_with_whistle(result.heard, aid.last_week())
+  }
+
+  claim if succeeds {
+    every sound: Sound {
+      sound == :whistle
+        or result.settled(sound, Time { week: aid.last_week() - 1, tick: 239 }) == 1.0
+    }
+  }
+
   street = Soundscape.simulate()
   var heard = List<Heard>()
   for week in 1..=aid.last_week() {
