@@ -1,6 +1,6 @@
 # The Street Comes Back
 
-A woman and her husband take the same walk to the bakery for seven weeks, while her new hearing aid is tuned. Sound spreads through the street cell by cell, and whatever she hears blooms at its source as flat, bright shapes.
+A woman and her husband take the same walk to the bakery for seven weeks, while her new hearing aid is tuned. Sound spreads through the street cell by cell, and whatever she hears blooms at its source as flat, bright shapes. Four bars in the margin show how the aid is set, from low to highest pitch. This is the usual fitting's story:
 
 | Week | Frames | What happens |
 |-|-|-|
@@ -20,23 +20,45 @@ A woman and her husband take the same walk to the bakery for seven weeks, while 
     tmp/main film frames                       # all 1,680 frames, which take 2.6 GB
     tmp/main sound -o walk.wav                 # what she hears, in time with the frames
     tmp/main diary                             # what she hears and learns in each week
+    tmp/main aid                               # how the aid is set in each week
+    tmp/main chart                             # each sound's level, and how much of it she hears
 
 The frames are meant to be shown at 12 a second, and last 140 seconds. They're 960 by 540 unless you give `--width`, and take some seconds to paint. `film -` prints them one after another, for a video encoder to read.
 
+## Fitting the aid yourself
+Every command takes `--aid FILE`, and the story follows it.
+
+    tmp/main aid > mine.txt                    # edit this, with chart's levels beside you
+    tmp/main sheet --aid mine.txt -o mine.ppm
+
+Each line has five whole numbers, separated by spaces or tabs: a week, and the quietest level that she then hears at low, middle, high and highest pitch. Blank lines are ignored, and so is anything from `#` on. Weeks start at 1, rise, and stop at 10 or sooner. Levels are from 10 to 120 dB, and none is higher than on the line before. An unlisted week keeps the setting before it, and the last line is the last walk.
+
+A line of `chart` has a sound's pitch, the level of its loudest note at her ear, how many of its notes she hears in each week, and how many come her way. She hears a note if its level is at least the aid's at that pitch.
+
+A fitting is refused at its first bad line. After that these are checked in order, and the first sound at fault is named:
+1. In week 1 she hears the buses, and nothing else.
+2. She first hears the whistle in the last walk.
+3. She hears every other sound before the last walk.
+4. Those have all settled before the last walk begins. She starts learning in the walk after the first that ends with her strain full, and it takes her two walks or more.
+
 ## What's proved
 These hold for any path that a sound might take to her. Working out that path is only tested.
+- In any fitting that's read, the weeks start at 1 and rise, and no level does. Each setting holds until the next. That the numbers are those in the file is only tested.
+- In any fitting, no adjustment takes a sound away.
+- However the aid is set, she never hears a high sound if three cells of the straight line to her are inside houses, or if it has to go two cells out of its way.
+
+With the usual fitting:
 - In the first week she can hear nothing but buses.
-- No adjustment takes a sound away.
 - She can't hear the whistle before the seventh week. Then she does, if it comes straight to her from within five cells.
 - From the fourth week she hears any other sound that comes straight to her from within 60 cells. Which sounds the second and third weeks let in is only tested.
-- She never hears a high sound if three cells of the straight line to her are inside houses, or if it has to go two cells out of its way.
 - She always hears a bus that goes up to 20 cells out of its way, on a path of up to 80.
 
-These hold for whatever notes reach her, which are the same on all seven walks. Making the notes and carrying them to her is only tested.
+These hold for any fitting that's accepted, and whatever notes reach her, which are the same on every walk. Making the notes and carrying them to her is only tested.
 - In each week she hears just those notes that are loud enough for that week's setting, and none before it's made.
+- In the first week she hears the buses and nothing else. She hears the whistle in the last walk and not before, and by the end of the walk before that every other sound has settled. The first three checks refuse no fitting that meets them. That the fourth doesn't, and which sound a refusal names, is only tested.
 - A note is chosen to bloom only if it has reached her and she can hear it. That it then does bloom, and how it looks, is only tested.
-- She has met a sound from the moment that she first hears it. In the first week she has met nothing but buses, and she doesn't meet the whistle before the seventh.
-- She only learns a sound from a note that she has heard, in the fifth walk or later. She learns none twice, and never the whistle.
+- She has met a sound from the moment that she first hears it.
+- She only learns a sound from a note that she has heard, in a walk after the one that was too much. Finding that walk is only tested. She learns none twice, and never the whistle.
 - Her lessons are at least two and a half seconds apart. In those walks she passes up a street sound's note only if she has already begun on that sound, or is busy with another.
 - A sound doesn't begin to settle before she has met it. It has settled two and a half seconds after its lesson begins, and stays settled. Drawing it on its doorway is only tested.
 
@@ -46,7 +68,7 @@ And these:
 - The whistle's color is a yellow, and no other sound's is, however pale or dark. That the drawing keeps to those colors is only tested.
 
 ## What's only tested
-Nothing is left to chance, so a test of every note or every frame covers all that the film can do. These are tested that way:
+Nothing is left to chance, so a test of every note or every frame covers all that one fitting's film can do. These are tested that way, with the usual fitting:
 - Each note's path is about as long as a string pulled tight around the houses, and it reaches her in its time. By the last week she hears every high note that's in sight, and she never hears one through three cells of houses, or one whose string is more than 1.2 cells longer than a straight line.
 - A note starts to bloom in the frame that she hears it.
 - Each frame has the same street as it would if she heard nothing, but for her wince and the camera's tremble. All her blooms, the doorways and the caption are added to that.
@@ -60,6 +82,14 @@ Nothing is left to chance, so a test of every note or every frame covers all tha
 - Her strain makes a note louder only by the share of its sound that she hasn't yet learned, and leaves a learned sound's blooms alone.
 - The saved soundtrack has every note that she hears during a walk, with the walks in order.
 
+Other fittings are too many to try them all, so these are tested on some:
+- On 72 random fittings, a separate model agrees on which are refused, for which sound, and when each sound settles.
+- On every frame of 16 random ones, it's far too much before it's tidy, the whistle comes last, and each walk between the first and the last has the right line at the right time.
+- On eight, changing the later weeks changes no earlier walk's lines in the diary, or four of its frames.
+- The rules about discs, yellow and learned sounds are also tested on chosen walks of a very loud fitting, a long one or a short one.
+- Any fitting reads back from what `aid` prints. For the usual one and a ten-week one, giving it back changes no byte that a command prints.
+- A bar is taller for each quieter level and never invisible, grows over 18 frames, and touches no words.
+
 These are tested on samples:
 - Sound fills the open street and enters no house. Three cells of houses stop every high sound, and a low one gets around a terrace.
 - Whoever makes a sound is there in every walk, from the first frame.
@@ -71,4 +101,4 @@ These are tested on samples:
 No test can say whether the street is beautiful. The soundtrack's levels have been measured, but nobody has listened to it.
 
 ## The code
-src/street.stet and walk.stet are the place and the people's movements. sounds.stet makes the notes, spread.stet carries them, hearing.stet decides which she hears, and story.stet follows her through the weeks. film.stet puts each frame together from the other modules, which draw. Each module's tests are in it or beside it, and frames.tests looks at finished frames.
+src/street.stet and walk.stet are the place and the people's movements. sounds.stet makes the notes, spread.stet carries them, fitting.stet has the aid's settings, hearing.stet decides which notes she hears, and story.stet follows her through the weeks. refusals.stet says why a fitting doesn't tell the story. film.stet puts each frame together from the other modules, which draw. Each module's tests are in it or beside it. frames.tests looks at finished frames, and any_fitting.tests tries random fittings.
