@@ -1,8 +1,7 @@
 # Notes
 
 ## Open questions
-- Should "Only the buses." wait for a bus? With a low level of 90 dB or more in week 1, she hears none until frame 11 or 30. The first walk is to have today's caption, which shows from the first frame, but rule 7 outranks that. So for just those fittings it waits.
-- Does rule 3 ask that she hears a bus from around a corner? It's read as a rule about how sound travels, which no fitting changes. A fitting whose low level stays above 82 dB is accepted, though every bus that has come two cells out of its way is then too faint for her.
+- Should `sheet --at N` print a line that isn't true yet at frame N? Each walk's line is to be in full ink, but at `--at 40` she hasn't yet heard the cello, and rule 7 outranks that. So just those pictures show only the week's name. In the usual fitting that's week 2 before frame 51 of its walk, week 4 before 86, week 5 before 1 and week 6 before 120.
 
 ## Rules that must always hold
 1. Every sound is being made from the first frame, his whistling too. Only her hearing changes: every walk has exactly the same sounds.
@@ -17,6 +16,7 @@
 10. Changing a later week's setting never changes an earlier walk's frames, or its lines in the diary.
 11. Every fitting that's accepted keeps all of these rules.
 12. Giving back what `aid` prints changes no byte of any output.
+13. Above its margin, each picture on the sheet is the film's own frame, pixel for pixel.
 
 ## Other rules
 - In the usual fitting the aid is adjusted before weeks 2, 3, 4 and 7. In weeks 5 and 6 only she changes.
@@ -32,13 +32,15 @@
 - From the walk after the first that ends with her strain full, she learns whichever unfamiliar sound she hears next, and each takes two and a half seconds, as its shapes fly to the doorway from where she heard the note. A lesson can run on into the next walk, and the diary then lists it there.
 - The buses settle on the depot, the sparrows on the house with the nest and the bicycle on the cycle shop. The whistle settles nowhere, and stays beside her.
 - A learned sound still blooms at its source, but small. Its doorway keeps its pattern even when she can't hear it, and the pattern swells when she does.
+- Rule 3 is about how sound travels, which no fitting changes. A fitting whose low level stays above 82 dB is accepted, though every bus that has come two cells out of its way is then too faint for her.
 - A high sound fades quickly with each cell of houses on the straight line to her, so a faint one is lost sooner than a loud one.
 - A disc on the near road is in front of the lower terrace and its patterns, but behind the couple, the buses, the neighbors and the trees. One on the far road passes behind that terrace.
 - A disc keeps to one side of a house all its life. At the terrace's ends it's in front if the bus made its note nearer than the terrace's doors, and otherwise behind. Where the two kinds overlap, the near one is on top.
-- The line beside the week's name is blank until its moment, then fades in over 18 frames and stays. The first walk's shows from the first frame if she has heard a bus by then, and otherwise waits for one. The last walk's waits for 150 frames.
+- In the film, the line beside the week's name is blank until its moment, then fades in over 18 frames and stays. The first walk's shows from the first frame if she has heard a bus by then, and otherwise waits for one: with a low level of 90 dB or more in week 1, until frame 11 or 30. The last walk's waits for 150 frames.
 - Each walk between takes the first line that applies, and it waits until that happens in that walk: her strain first becomes full, the last street sound settles, a lesson begins, she first hears the sparrows, she first hears the cello. With none, only the week's name shows.
 - The aid's bars have one scale in every fitting. They stand still in the first walk, and grow over the first 18 frames of a walk whose setting is new.
-- Which moment of a walk is on the sheet goes by the walk's line, which may not have appeared by then.
+- Without `--at`, which moment of a walk is on the sheet goes by the walk's line. The line is as the film has it, and may not have appeared by then.
+- With `--at`, a line is in full ink from the very frame that it comes true. The last walk's is true all along, so it's printed whatever N is, without the film's wait of 150 frames.
 - The soundtrack has one gain for the whole film, so a later week's setting can change how loud an earlier walk is in the file.
 - Only houses block sound. Trees, buses and people don't.
 - Nothing is left to chance: a frame is the same on every run.
