@@ -16,7 +16,7 @@ import ./sounds { Sound }
 import ./story { Story }
 import ./street { House }
 import ./surprises { Surprise }
-import ./walk { Bus, Time }
+import ./walk { Bus, Tick, Time }
 
 pub type Width = Int where 16 <= it <= 7680, "a width is from 16 to 7680 pixels"
 
@@ -148,15 +148,17 @@ table best_tick(line: caption.Line) -> Int {
   :whistle            => 105
 }
 
-// A moment from each walk, and the last frame.
-fn highlights(story: Story) -> List<Time> {
+// A moment from each walk, and the last frame. The moment is `at`, or else each walk's best.
+fn highlights(story: Story, at: Tick? = none) -> List<Time> {
   last = story.aid.last_week()
-  List.filled_by(last, i => Time { week: i + 1, tick: best_tick(caption.Line.of(story, i + 1)) })
-    + [Time { week: last, tick: walk.ticks - 1 }]
+  List.filled_by(last, i => Time {
+    week: i + 1,
+    tick: at else best_tick(caption.Line.of(story, i + 1)),
+  }) + [Time { week: last, tick: walk.ticks - 1 }]
 }
 
 // The whole story on one page, two frames to a row.
-pub fn sheet(story: Story, width: Width) -> Image {
-  panels = parallel.map(highlights(story), now => frame(story, now, width))
+pub fn sheet(story: Story, width: Width, at: Tick? = none) -> Image {
+  panels = parallel.map(highlights(story, at), now => frame(story, now, width))
   raster.tile(panels, 2, width / 48, palette.paper)
 }

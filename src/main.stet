@@ -38,7 +38,21 @@ data Still {
   out: cli.File?,      // where to save it, in place of standard output
 }
 
+// It's read from text so that a number too long for an Int is told the range too.
+data ChosenTick { tick: walk.Tick }
+
+ChosenTick is Shown {
+  fn text(self) -> Text { "{@tick}" }
+}
+
+ChosenTick is FromText {
+  misfit = "has to be a whole number from 0 to 239"
+
+  fn read(text: Str) -> ChosenTick? { ChosenTick { tick: try walk.Tick.of(try text.to_int()) } }
+}
+
 data Sheet {
+  at: ChosenTick?,     // show this frame of every walk, from 0 to 239
   width: Width = 960,  // of each frame, in pixels
   out: cli.File?,      // where to save it, in place of standard output
 }
@@ -50,7 +64,7 @@ data Track {
 Options is cli.Cli { aid as "--aid FILE", command as "COMMAND" }
 Reel is cli.Cli { folder as "FOLDER", step as "--every N" }
 Still is cli.Cli { number as "NUMBER", out as "-o --out FILE" }
-Sheet is cli.Cli { out as "-o --out FILE" }
+Sheet is cli.Cli { at as "--at N", out as "-o --out FILE" }
 Track is cli.Cli { out as "-o --out FILE" }
 
 // This many frames are painted side by side, and saved before any more are begun.
@@ -101,7 +115,7 @@ fn run(options: Options) {
   match options.command {
     :film(reel) => save_film(story, reel)
     :frame(still) => save_still(story, still)
-    :sheet(sheet) => save(sheet.out, film.sheet(story, sheet.width).to_ppm())
+    :sheet(sheet) => save(sheet.out, film.sheet(story, sheet.width, sheet.at?.tick).to_ppm())
     :sound(track) => save(track.out, soundtrack.to_wav(story))
     :diary => io.write_stdout(story.diary())
     :aid => io.write_stdout(story.aid.to_text())

@@ -1,5 +1,7 @@
 // These tests run the real main on a simulated machine.
 import server/scenarios { CommandResult, read_file, read_file_bytes, run_command, write_file }
+import ./palette
+import ./raster { Image }
 
 fn with_tool(scene: fn()) { scenarios.run(main, autostart: false, scene) }
 
@@ -71,6 +73,61 @@ test "sheet saves eight frames on one page" with scenarios {
   with_tool(() => {
     expect run_command("sheet --width 96 -o a.ppm") == CommandResult {}
     expect is_ppm("a.ppm", 2 * 96 + 3 * 2, 4 * 54 + 5 * 2)
+  })
+}
+
+// The film's own frames, laid out as a sheet is.
+fn pasted(story: Story, numbers: [walk.Frame], width: Width) -> Image {
+  frames = numbers.map(number => film.frame(story, Time.of_frame(number), width))
+  raster.tile(frames, 2, width / 48, palette.paper)
+}
+
+test "sheet --at saves that frame of every walk, and then the last" with scenarios {
+  set_time_limit(120s)
+  expected = pasted(Story.tell(), [200, 440, 680, 920, 1160, 1400, 1640, 1679], 960).to_ppm()
+  with_tool(() => {
+    expect run_command("sheet --at 200 -o 200.ppm") == CommandResult {}
+    is_same = read_file_bytes("200.ppm") == expected
+    expect is_same
+  })
+}
+
+test "sheet --at 239 follows a fitting, and has its last frame twice" with scenarios {
+  set_time_limit(120s)
+  five = "1 50 85 90 95\n2 44 30 24 24\n5 44 30 12 20\n"
+  expected = pasted(Story.tell(Fitting.parse(five)), [239, 479, 719, 959, 1199, 1199], 320).to_ppm()
+  with_tool(() => {
+    write_file("five.txt", five)
+    expect run_command("sheet --aid five.txt --at 239 --width 320 -o 239.ppm") == CommandResult {}
+    is_same = read_file_bytes("239.ppm") == expected
+    expect is_same
+  })
+}
+
+test "any other --at is told the range, and nothing is saved" with scenarios {
+  number = each("240", "-1", "99999999999999999999", "noon", "1.5")
+  out = each("", " -o a")
+  message = "street: --at has to be a whole number from 0 to 239 (see --help)\n"
+  with_tool(() => {
+    expect run_command("sheet --at {number}{out}")
+      == CommandResult { exit_code: 2, stderr: message }
+    expect read_file_bytes("a") is none
+  })
+}
+
+test "no other command takes --at" with scenarios {
+  command = each("frame 10", "film a", "sound", "diary", "aid", "chart")
+  with_tool(() => {
+    expect run_command("{command} --at 200")
+      == CommandResult { exit_code: 2, stderr: "street: unknown option --at (see --help)\n" }
+  })
+}
+
+test "sheet --at is refused along with its fitting" with scenarios {
+  with_tool(() => {
+    write_file("fit.txt", "1 50 85 90 95\n2 44 30 24 24\n5 44 30 21 20\n")
+    result = run_command("sheet --at 200 --aid fit.txt")
+    expect result.exit_code == 2 and result.stdout == "" and result.stderr.contains("whistle")
   })
 }
 

@@ -13,6 +13,7 @@ pub const max_weeks = 10
 pub const lead_in = 60
 
 pub type Week = Int where 1 <= it <= max_weeks
+pub type Tick = Int where 0 <= it < ticks
 pub type Frame = Int where 0 <= it < max_weeks * ticks
 
 // A moment in the film. The tick is negative during the lead-in.
