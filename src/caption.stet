@@ -38,18 +38,12 @@ pub fn Line.of(story: Story, week: Week) -> Line {
   // Each walk has its own lessons, so that line can be news more than once.
   end = Time { week, tick: walk.ticks - 1 }
   news.first_where(line => {
-    line.is_due(story, end)
-      and (line == :one_thing or not line.is_due(story, Time { ..end, week: week - 1 }))
+    line.is_true(story, end)
+      and (line == :one_thing or not line.is_true(story, Time { ..end, week: week - 1 }))
   }) else :blank
 }
 
-// The last line waits until the viewer has had time to wonder about the yellow dots.
-const last_line_tick = 150
-
-const fade_ticks = 18
-
-// No line is due before it's true.
-fn Line.is_due(self, story: Story, now: Time) -> Bool {
+fn Line.is_true(self, story: Story, now: Time) -> Bool {
   match self {
     // If she has heard a bus by the first frame, the film opens with its line in full.
     :buses => story.has_met(:buses, Time { ..now, tick: max(now.tick, 0) })
@@ -59,9 +53,19 @@ fn Line.is_due(self, story: Story, now: Time) -> Bool {
     :one_thing =>
       story.lessons.any(lesson => lesson.week == now.week and lesson.arrival.tick <= now.tick)
     :own_door => Sound.all.all(sound => sound == :whistle or story.settled(sound, now) == 1.0)
-    :whistle => now.tick >= last_line_tick
+    :whistle => true
     :blank => false
   }
+}
+
+// In the film, the last line waits until the viewer has had time to wonder about the yellow dots.
+const last_line_tick = 150
+
+const fade_ticks = 18
+
+// No line is due before it's true.
+fn Line.is_due(self, story: Story, now: Time) -> Bool {
+  @is_true(story, now) and (self != :whistle or now.tick >= last_line_tick)
 }
 
 // A line fades in by how long it has been due. Once due, it stays so for the rest of its walk.
@@ -73,6 +77,14 @@ fn Line.shown(self, story: Story, now: Time) -> F64 {
 
   shapes.ease(F64(ticks_due) / F64(fade_ticks))
 }
+
+// On a page, a half-faded line would look like a misprint. It still has to be true.
+fn Line.printed(self, story: Story, now: Time) -> F64 {
+  if @is_true(story, now) { 1.0 } else { 0.0 }
+}
+
+// Whether a frame is to be watched in the film, or read on a page.
+pub type Medium = film | page
 
 // The bars grow to a new setting over this many ticks.
 const growing_ticks = 18.0
@@ -92,7 +104,7 @@ fn draw_aid(edit canvas: Picture, aid: Fitting, now: Time) {
   }
 }
 
-pub fn draw(edit canvas: Picture, story: Story, now: Time) {
+pub fn draw(edit canvas: Picture, story: Story, now: Time, medium: Medium = :film) {
   canvas.fill(shapes.box(0.0, top, width, F64(street.rows) - top), palette.paper)
   title = "Week {week_names[now.week - 1]}"
   line = Line.of(story, now.week)
@@ -100,7 +112,7 @@ pub fn draw(edit canvas: Picture, story: Story, now: Time) {
   canvas.fill(
     lettering.write(line.words, point(14.5, top + 1.1), 1.0),
     palette.ink,
-    line.shown(story, now),
+    if medium == :page { line.printed(story, now) } else { line.shown(story, now) },
   )
 
   draw_aid(edit canvas, story.aid, now)

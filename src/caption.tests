@@ -3,9 +3,9 @@ import ./hearing { Heard }
 import ./picture { Mark }
 import ./story { hearing_only }
 
-fn marks_at(story: Story, now: Time) -> List<Mark> {
+fn marks_at(story: Story, now: Time, medium: Medium = :film) -> List<Mark> {
   var canvas = Picture {}
-  draw(edit canvas, story, now)
+  draw(edit canvas, story, now, medium)
   canvas.marks
 }
 
@@ -64,8 +64,8 @@ test "each week has its own words, and the last line doesn't give the whistle aw
   }
 }
 
-fn line_opacity(story: Story, frame: Int) -> F64 {
-  marks_at(story, Time.of_frame(frame))[2].opacity
+fn line_opacity(story: Story, frame: Int, medium: Medium = :film) -> F64 {
+  marks_at(story, Time.of_frame(frame), medium)[2].opacity
 }
 
 test "a line waits for its moment in the story, and then takes 18 frames to fade in" {
@@ -106,7 +106,7 @@ fn news_of(story: Story, week: Week) -> (Line, Time)? {
   none
 }
 
-// Looks at every frame of each walk between the first and the last.
+// Looks at every frame of each walk between the first and the last, in the film and on a page.
 pub fn expect_true_lines(story: Story) {
   for week in 2..story.aid.last_week() {
     happened = news_of(story, week)
@@ -114,7 +114,10 @@ pub fn expect_true_lines(story: Story) {
     expect line == (happened?.0 else :blank)
     for tick in 0..walk.ticks {
       expected = happened.map(((_, then)) => shapes.ease(F64(tick - then.tick) / 18.0)) else 0.0
-      expect line_opacity(story, (week - 1) * walk.ticks + tick) == expected
+      frame = (week - 1) * walk.ticks + tick
+      expect line_opacity(story, frame) == expected
+      has_happened = happened is some((_, then)) and then.tick <= tick
+      expect line_opacity(story, frame, :page) == if has_happened { 1.0 } else { 0.0 }
     }
   }
 }
@@ -178,6 +181,7 @@ test "the first line waits for a bus only if she has heard none by the first fra
     opacity = line_opacity(story, frame)
     expect opacity == shapes.ease(F64(frame - last_blank) / 18.0)
     if opacity > 0.0 { expect story.has_met(:buses, Time.of_frame(frame)) }
+    expect line_opacity(story, frame, :page) == if frame >= last_blank { 1.0 } else { 0.0 }
   }
 }
 
@@ -186,6 +190,19 @@ test "the lines of the first and third weeks show from the first frame, and are 
   expect walk.frames(7, each(1, 3), 1).all(frame => line_opacity(story, frame) == 1.0)
   expect Sound.all.filter(sound => story.has_met(sound, Time { week: 1, tick: 0 })) == [:buses]
   expect story.has_met(:sparrows, Time { week: 3, tick: 0 })
+}
+
+test "a page has each line in full from the frame that it's true, and the rest as the film does" {
+  set_time_limit(120s)
+  (week, first_tick) = each((1, 0), (2, 51), (3, 0), (4, 86), (5, 1), (6, 120), (7, 0))
+  story = Story.tell()
+  for tick in 0..walk.ticks {
+    now = Time { week, tick }
+    var expected = marks_at(story, now)
+    expected[2].opacity = if tick >= first_tick { 1.0 } else { 0.0 }
+    is_same = marks_at(story, now, :page) == expected
+    expect is_same
+  }
 }
 
 data Bounds { left: F64, right: F64, top: F64, bottom: F64 }

@@ -3,7 +3,7 @@ import parallel
 import ./blooms
 import ./buses
 import ./camera { View }
-import ./caption
+import ./caption { Medium }
 import ./doorways
 import ./houses
 import ./palette
@@ -121,20 +121,20 @@ fn darkness(story: Story, now: Time) -> F64 {
   shapes.ease(max(fading_in, fading_out))
 }
 
-fn compose(story: Story, now: Time) -> Picture {
+fn compose(story: Story, now: Time, medium: Medium = :film) -> Picture {
   view = View.at(now, story.strain(now), story.is_last_walk(now))
   var canvas = Picture {}
   canvas.overlay(scene(story, now), place => view.project(place))
   everything = shapes.box(0.0, 0.0, F64(street.columns), F64(street.rows))
   dark = darkness(story, now)
   if dark > 0.0 { canvas.fill(everything, palette.ink, dark) }
-  caption.draw(edit canvas, story, now)
+  caption.draw(edit canvas, story, now, medium)
   canvas
 }
 
-pub fn frame(story: Story, now: Time, width: Width) -> Image {
+pub fn frame(story: Story, now: Time, width: Width, medium: Medium = :film) -> Image {
   height = width * street.rows / street.columns
-  raster.paint(compose(story, now), width, height, F64(width) / F64(street.columns))
+  raster.paint(compose(story, now, medium), width, height, F64(width) / F64(street.columns))
 }
 
 // The moment of a walk that best shows what its line is about.
@@ -159,6 +159,7 @@ fn highlights(story: Story, at: Tick? = none) -> List<Time> {
 
 // The whole story on one page, two frames to a row.
 pub fn sheet(story: Story, width: Width, at: Tick? = none) -> Image {
-  panels = parallel.map(highlights(story, at), now => frame(story, now, width))
+  medium: Medium = if at is none { :film } else { :page }
+  panels = parallel.map(highlights(story, at), now => frame(story, now, width, medium))
   raster.tile(panels, 2, width / 48, palette.paper)
 }

@@ -350,6 +350,14 @@ test "the sheet has a frame from each week in order, and then the last frame" {
     == raster.tile(moments.map(now => frame(story, now, 48)), 2, 1, palette.paper)
 }
 
+test "without a chosen moment, the sheet's lines are as faint as the film's" {
+  story = hearing_only(Story.tell(), note => note.sound() != :cello or note.arrival.tick >= 150)
+  moments = highlights(story)
+  expect frame(story, moments[1], 96) != frame(story, moments[1], 96, :page)
+  expect sheet(story, 96)
+    == raster.tile(moments.map(now => frame(story, now, 96)), 2, 2, palette.paper)
+}
+
 test "a sheet of ten walks has eleven pictures, and paper in the twelfth place" {
   story = Story.tell(patient())
   moments = highlights(story)
@@ -363,6 +371,36 @@ test "a sheet of ten walks has eleven pictures, and paper in the twelfth place" 
 
   expect sheet(story, 48)
     == raster.tile(moments.map(now => frame(story, now, 48)) + [paper], 2, 1, palette.paper)
+}
+
+// The top rows of the sheet's picture in a place, counting from 0.
+fn cut_out(page: Image, place: Int, width: Width, rows: Int) -> List<u8> {
+  gap = width / 48
+  (left, top) = (gap + place % 2 * (width + gap), gap + place / 2 * (width * 9 / 16 + gap))
+  var pixels = List<u8>()
+  for y in top..top + rows {
+    start = (y * page.width + left) * 3
+    pixels.extend(page.pixels[start..start + width * 3])
+  }
+
+  pixels
+}
+
+// These moments have the dips in the light, the tremble, the close-up and lines that are fading in.
+test "above its margin, each picture on a sheet of one moment is the film's own frame" {
+  set_time_limit(120s)
+  story = Story.tell(each(Fitting.usual(), patient(), harsh()))
+  (at, width) = each((0, 96), (3, 16), (60, 101), (95, 96), (160, 192), (236, 47))
+  last = story.aid.last_week()
+  page = sheet(story, width, at)
+
+  // The margin begins 50.8 cells down, and a frame is 96 cells wide.
+  rows = width * 508 / 960
+  for place, number in List.filled_by(last, i => i * 240 + at) + [last * 240 - 1] {
+    own = frame(story, Time.of_frame(number), width)
+    is_same = cut_out(page, place, width, rows) == own.pixels[..rows * width * 3]
+    expect is_same
+  }
 }
 
 test "the light dips gradually between two walks" {

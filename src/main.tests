@@ -92,6 +92,26 @@ test "sheet --at saves that frame of every walk, and then the last" with scenari
   })
 }
 
+test "sheet --at 160 has frame 1600 with its line in full" with scenarios {
+  set_time_limit(120s)
+  story = Story.tell()
+  fading = pasted(story, [160, 400, 640, 880, 1120, 1360, 1600, 1679], 480)
+
+  // The last frame is beside it, 490 pixels to the right, and has the same line in full.
+  var expected = copy fading
+  for y in 850 + 254..850 + 270 {
+    for byte in (y * 990 + 10 + 70) * 3..(y * 990 + 10 + 268) * 3 {
+      expected.pixels[byte] = fading.pixels[byte + 490 * 3]
+    }
+  }
+
+  with_tool(() => {
+    expect run_command("sheet --at 160 --width 480 -o 160.ppm") == CommandResult {}
+    is_as_expected = read_file_bytes("160.ppm") == expected.to_ppm() and expected != fading
+    expect is_as_expected
+  })
+}
+
 test "sheet --at 239 follows a fitting, and has its last frame twice" with scenarios {
   set_time_limit(120s)
   five = "1 50 85 90 95\n2 44 30 24 24\n5 44 30 12 20\n"
