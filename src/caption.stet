@@ -80,6 +80,14 @@ fn Line.shown(self, story: Story, now: Time) -> F64 {
 
 // On a page, a half-faded line would look like a misprint. It still has to be true.
 fn Line.printed(self, story: Story, now: Time) -> F64 {
+  claim result == 0.0 or result == 1.0
+  claim if self == :whistle { result == 1.0 }
+
+  // It never tells of a street sound that she hasn't met, and never holds back one that she has.
+  claim if self == :buses and now.tick >= 0 { (result == 1.0) == story.has_met(:buses, now) }
+  claim if self == :cello { (result == 1.0) == story.has_met(:cello, now) }
+  claim if self == :sparrows { (result == 1.0) == story.has_met(:sparrows, now) }
+
   if @is_true(story, now) { 1.0 } else { 0.0 }
 }
 

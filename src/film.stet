@@ -150,6 +150,12 @@ table best_tick(line: caption.Line) -> Int {
 
 // A moment from each walk, and the last frame. The moment is `at`, or else each walk's best.
 fn highlights(story: Story, at: Tick? = none) -> List<Time> {
+  spec weeks = story.aid.last_week()
+  claim result.size == weeks + 1 and result[weeks] == Time { week: weeks, tick: 239 }
+  claim if at is some(tick) {
+    every i in 0..weeks { result[i] == Time { week: i + 1, tick } }
+  }
+
   last = story.aid.last_week()
   List.filled_by(last, i => Time {
     week: i + 1,
