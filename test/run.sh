@@ -38,7 +38,7 @@ done
 "$PROGRAM" film - --width 96 --aid usual.txt > given
 cat frames/*.ppm | cmp - given
 "$PROGRAM" sound --aid usual.txt | cmp - walk.wav
-for command in aid chart diary sheet; do
+for command in aid chart diary sheet 'sheet --at 100'; do
   "$PROGRAM" $command > printed
   "$PROGRAM" $command --aid usual.txt | cmp - printed
 done
@@ -55,6 +55,10 @@ done
 [ "$(wc -c < printed)" -eq $((44 + 200 * 24000 * 2)) ]
 "$PROGRAM" film long --aid long.txt --width 16
 [ "$(ls long | wc -l)" -eq 2400 ]
+
+# The largest sheet has eleven pictures in six rows, with gaps of 160 pixels.
+size=$("$PROGRAM" sheet --at 0 --aid long.txt --width 7680 | wc -c)
+[ "$size" -eq $((19 + (2 * 7680 + 3 * 160) * (6 * 4320 + 7 * 160) * 3)) ]
 
 # A wrong week or a refused fitting doesn't even make the folder.
 head -n 3 again.txt > short.txt
