@@ -15,6 +15,7 @@ A woman and her husband take the same walk to the bakery for seven weeks, while 
 `stet build` writes the program to tmp/main.
 
     tmp/main sheet -o story.ppm                # the whole story in eight pictures: start here
+    tmp/main sheet --at 200 -o same.ppm        # the same moment of every walk, side by side
     tmp/main frame 870 --width 1920 -o a.ppm   # one frame
     tmp/main film week4 --week 4 --every 12    # a frame for each second of one walk
     tmp/main film frames                       # all 1,680 frames, which take 2.6 GB
@@ -24,6 +25,8 @@ A woman and her husband take the same walk to the bakery for seven weeks, while 
     tmp/main chart                             # each sound's level, and how much of it she hears
 
 The frames are meant to be shown at 12 a second, and last 140 seconds. They're 960 by 540 unless you give `--width`, and take some seconds to paint. `film -` prints them one after another, for a video encoder to read.
+
+`sheet --at N` takes frame N of each walk, from 0 to 239, and then the film's last frame. Each picture is as the film has it, except that its line is in full ink. A line that isn't true yet at that moment is left out, so in the usual fitting they're all there from `--at 120` on.
 
 ## Fitting the aid yourself
 Every command takes `--aid FILE`, and the story follows it.
@@ -65,6 +68,7 @@ These hold for any fitting that's accepted, and whatever notes reach her, which 
 And these:
 - Every sound's rhythm has a note on the first frame.
 - The frames' numbers run through each walk in turn.
+- `sheet --at N` chooses frame N of each walk in turn, and then the last frame. A line there is in full ink or left out. The lines about the buses, the cello and the sparrows are inked just when she has met that sound, and the last walk's always is. Choosing each walk's line, when the other three are true, and painting the sheet are only tested.
 - The whistle's color is a yellow, and no other sound's is, however pale or dark. That the drawing keeps to those colors is only tested.
 
 ## What's only tested
@@ -77,14 +81,14 @@ Nothing is left to chance, so a test of every note or every frame covers all tha
 - No house or pattern cuts into a disc on the near road, and such a disc hides none of the couple, the buses, the neighbors or the trees. Discs on the far road pass behind the lower terrace, and no disc changes sides.
 - The diary has a sound as learned in the week that it settles.
 - The caption's row shows a sound from the frame that she first hears it.
-- No caption says a thing before it's true, and each then fades in and stays.
+- No caption says a thing before it's true, and each then fades in and stays. With `sheet --at`, it's in full from that frame, and the rest of the margin is as in the film.
 - No shape but the whistle's is yellow, or has a color that could mix to yellow at an edge.
 - Her strain makes a note louder only by the share of its sound that she hasn't yet learned, and leaves a learned sound's blooms alone.
 - The saved soundtrack has every note that she hears during a walk, with the walks in order.
 
 Other fittings are too many to try them all, so these are tested on some:
 - On 72 random fittings, a separate model agrees on which are refused, for which sound, and when each sound settles.
-- On every frame of 16 random ones, it's far too much before it's tidy, the whistle comes last, and each walk between the first and the last has the right line at the right time.
+- On every frame of 16 random ones, it's far too much before it's tidy, the whistle comes last, and each walk between the first and the last has the right line at the right time, in the film and with `sheet --at`.
 - On eight, changing the later weeks changes no earlier walk's lines in the diary, or four of its frames.
 - The rules about discs, yellow and learned sounds are also tested on chosen walks of a very loud fitting, a long one or a short one.
 - Any fitting reads back from what `aid` prints. For the usual one and a ten-week one, giving it back changes no byte that a command prints.
@@ -96,6 +100,7 @@ These are tested on samples:
 - The shapes are discs, triangles, a zigzag, confetti and a thread of dots, as the spec says, and each adjustment admits smaller ones. Ripples bend around the houses.
 - In the finished pixels, each sound opens at its source, the fourth week is crowded, and each pattern is on its own doorway.
 - In the WAV file, a note of each sound begins in the frame that it blooms, at about its pitch. A note that she hears clearly is louder than one that she only just hears.
+- Above its margin, each picture of `sheet --at` is the film's own frame, pixel for pixel.
 - The painter, the commands, and the PPM and WAV formats.
 
 No test can say whether the street is beautiful. The soundtrack's levels have been measured, but nobody has listened to it.
