@@ -45,10 +45,12 @@ A fitting is refused at its first bad line. After that these are checked in orde
 4. Those have all settled before the last walk begins. She starts learning in the walk after the first that ends with her strain full, and it takes her two walks or more.
 
 ## What's proved
-These hold for any path that a sound might take to her. Working out that path is only tested.
-- In any fitting that's read, the weeks start at 1 and rise, and no level does. Each setting holds until the next. That the numbers are those in the file is only tested.
-- In any fitting, no adjustment takes a sound away.
-- However the aid is set, she never hears a high sound if three cells of the straight line to her are inside houses, or if it has to go two cells out of its way.
+The proofs are about what she hears and learns, and when. Three things that they build on are only tested: making the notes, finding each note's path to her, and the exact level at which a note becomes loud enough. So is turning their answers into pictures, sound and text.
+
+With any fitting:
+- Its weeks start at 1 and rise, and no level ever rises. Each setting holds until the next. That its numbers are those in the file is only tested.
+- No adjustment takes a sound away.
+- She never hears a high sound through three cells of houses, or one that has to go two cells out of its way.
 
 With the usual fitting:
 - In the first week she can hear nothing but buses.
@@ -56,20 +58,23 @@ With the usual fitting:
 - From the fourth week she hears any other sound that comes straight to her from within 60 cells. Which sounds the second and third weeks let in is only tested.
 - She always hears a bus that goes up to 20 cells out of its way, on a path of up to 80.
 
-These hold for any fitting that's accepted, and whatever notes reach her, which are the same on every walk. Making the notes and carrying them to her is only tested.
-- In each week she hears just those notes that are loud enough for that week's setting, and none before it's made.
-- In the first week she hears the buses and nothing else. She hears the whistle in the last walk and not before, and by the end of the walk before that every other sound has settled. The first three checks refuse no fitting that meets them. That the fourth doesn't, and which sound a refusal names, is only tested.
-- A note is chosen to bloom only if it has reached her and she can hear it. That it then does bloom, and how it looks, is only tested.
-- She has met a sound from the moment that she first hears it.
-- She only learns a sound from a note that she has heard, in a walk after the one that was too much. Finding that walk is only tested. She learns none twice, and never the whistle.
-- Her lessons are at least two and a half seconds apart. In those walks she passes up a street sound's note only if she has already begun on that sound, or is busy with another.
-- A sound doesn't begin to settle before she has met it. It has settled two and a half seconds after its lesson begins, and stays settled. Drawing it on its doorway is only tested.
+Which fittings are accepted:
+- A fitting is accepted only if it passes the four checks above. So she hears only the buses in the first week, and the whistle only in the last, and by then every other sound has settled.
+- The first three checks refuse no fitting that meets them. That the fourth lets any fitting through, even the usual one, is only tested. So is which sound a refusal names.
 
-And these:
+With any fitting that's accepted:
+- The same notes reach her on every walk, and none before it's made. She hears just those that are loud enough for that week's setting.
+- Only a note that she has heard is chosen to bloom. That each one does bloom is only tested.
+- She learns a sound only from a note that she has heard, and only after the walk that was too much. Finding that walk is only tested. She learns no sound twice, and never the whistle.
+- In the walks after that one, she starts learning each sound at the first note of it that she hears during a walk while she isn't busy with another. Her lessons begin at least two and a half seconds apart.
+- A sound doesn't begin to settle before she has heard it. It has settled two and a half seconds after its lesson begins, and stays settled.
+
+In the film and on the sheet:
 - Every sound's rhythm has a note on the first frame.
-- The frames' numbers run through each walk in turn.
-- `sheet --at N` chooses frame N of each walk in turn, and then the last frame. A line there is in full ink or left out. The lines about the buses, the cello and the sparrows are inked just when she has met that sound, and the last walk's always is. Choosing each walk's line, when the other three are true, and painting the sheet are only tested.
-- The whistle's color is a yellow, and no other sound's is, however pale or dark. That the drawing keeps to those colors is only tested.
+- The frames are numbered through each walk in turn, 240 to a walk. Which of them `film` saves is only tested.
+- `sheet --at N` chooses frame N of each walk in turn, and then the last frame.
+- On that sheet a line is in full ink or left out. A line about the buses, the cello or the sparrows is inked just when she has heard that sound by then, and the last walk's line always is. Which line a walk gets, and when the other lines are inked, is only tested.
+- The whistle's color is a yellow, and no other sound's is, however pale or dark. That nothing else in the picture is yellow is only tested.
 
 ## What's only tested
 Nothing is left to chance, so a test of every note or every frame covers all that one fitting's film can do. These are tested that way, with the usual fitting:
