@@ -384,3 +384,19 @@ test "chart follows a quick fitting" with scenarios {
     expect run_command("chart --aid quick.txt") == CommandResult { stdout: "{expected}\n" }
   })
 }
+
+const my_fitting = "# my first try\n1 50 85 90 95\n2 44 30 24 24\n5 44 30 12 20\n"
+
+test "a picture or a soundtrack isn't saved over its fitting" with scenarios {
+  command = each(
+    "sheet --aid mine.txt --width 64 -o mine.txt",
+    "sound --aid mine.txt -o ./mine.txt",
+  )
+  with_tool(() => {
+    write_file("mine.txt", my_fitting)
+    result = run_command(command)
+    expect result.exit_code == 2 and result.stdout == "" and result.stderr.contains("mine.txt")
+    expect run_command("aid --aid mine.txt").stdout
+      == "# week low middle high highest\n1 50 85 90 95\n2 44 30 24 24\n5 44 30 12 20\n"
+  })
+}
