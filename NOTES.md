@@ -17,6 +17,7 @@
 11. Every fitting that's accepted keeps all of these rules.
 12. Giving back what `aid` prints changes no byte of any output.
 13. Above its margin, each picture on the sheet is the film's own frame, pixel for pixel.
+14. No command replaces the fitting that it was given, and a refused command changes no file.
 
 ## Other rules
 - In the usual fitting the aid is adjusted before weeks 2, 3, 4 and 7. In weeks 5 and 6 only she changes.
@@ -46,4 +47,6 @@
 - Nothing is left to chance: a frame is the same on every run.
 - A width is from 16 to 7,680 pixels, and the height is 9/16 of it, rounded down.
 - `film` names each file by its frame's number, as in 0720.ppm. It makes the folder, replaces frames of the same name and leaves other files alone.
+- Saving over the fitting, by any name for that file, is a wrong command line. That includes a frame that `film` is about to save.
+- `film` never saves through a link, and can't see where one leads if it leaves the folder. With `--aid`, such a link at a chosen frame's name stops it with exit code 1 before it saves anything.
 - The exit code is 2 for a wrong command line or a refused fitting, and 1 if something can't be read or saved. A frame or a week past the film's end is a wrong command line. If the output pipe closes, it's 1 for `film`, `diary`, `aid` and `chart`, and 141 for the others.

@@ -67,12 +67,33 @@ Still is cli.Cli { number as "NUMBER", out as "-o --out FILE" }
 Sheet is cli.Cli { at as "--at N", out as "-o --out FILE" }
 Track is cli.Cli { out as "-o --out FILE" }
 
+// The file that -o names.
+fn Command.out(self) -> cli.File? {
+  match self {
+    :frame(still) => still.out
+    :sheet(sheet) => sheet.out
+    :sound(track) => track.out
+    :film(_) | :diary | :aid | :chart => none
+  }
+}
+
 // This many frames are painted side by side, and saved before any more are begun.
 const batch_size = 8
 
+// Refuses a place to save if it's the fitting's file, by any name. A terminal or a pipe has nothing
+// to lose, so it may be both read and written.
+fn check_not_fitting(target: Path, aid: cli.File?) {
+  given = aid else return
+  if io.stat(given.path())?.kind == :file and io.is_same_file(target, given.path()) {
+    fail cli.invalid("street", "saving {target} would replace the fitting")
+  }
+}
+
 fn save(out: cli.File?, contents: [u8]) { io.save_or_print(out?.path(), add => add(contents)) }
 
-fn save_film(story: Story, reel: Reel) {
+fn frame_file(folder: Path, number: walk.Frame) -> Path { "{folder}/{number.zero_pad(4)}.ppm" }
+
+fn save_film(story: Story, reel: Reel, aid: cli.File?) {
   weeks = story.aid.last_week()
   week: walk.Week? = match reel.week {
     none => none
@@ -80,14 +101,19 @@ fn save_film(story: Story, reel: Reel) {
     else => fail cli.invalid("street", "--week: the weeks are numbered from 1 to {weeks}")
   }
 
+  numbers = walk.frames(weeks, week, reel.step)
   folder = reel.folder.path()
-  if folder is some(path) { io.make_folders(path) }
+  if folder is some(path) {
+    for number in numbers { check_not_fitting(frame_file(path, number), aid) }
+    io.make_folders(path)
+  }
+
   width = reel.width
-  for batch in walk.frames(weeks, week, reel.step).chunks(batch_size) {
+  for batch in numbers.chunks(batch_size) {
     images = parallel.map(batch, number => film.frame(story, Time.of_frame(number), width).to_ppm())
     for i, image in images {
       match folder {
-        some(path) => io.save("{path}/{batch[i].zero_pad(4)}.ppm", image, durable: false)
+        some(path) => io.save(frame_file(path, batch[i]), image, durable: false)
         none => io.write_stdout(image)
       }
     }
@@ -112,8 +138,9 @@ fn read_fitting(file: cli.File?) -> Fitting {
 
 fn run(options: Options) {
   story = Story.tell(read_fitting(options.aid))
+  if options.command.out() is some(out) { check_not_fitting(out.path(), options.aid) }
   match options.command {
-    :film(reel) => save_film(story, reel)
+    :film(reel) => save_film(story, reel, options.aid)
     :frame(still) => save_still(story, still)
     :sheet(sheet) => save(sheet.out, film.sheet(story, sheet.width, sheet.at?.tick).to_ppm())
     :sound(track) => save(track.out, soundtrack.to_wav(story))

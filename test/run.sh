@@ -68,3 +68,26 @@ for options in '--week 8' '--week 11 --aid long.txt' '--aid short.txt'; do
   [ $code -eq 2 ]
   [ ! -e refused ]
 done
+
+# No name for the fitting is saved over, and nor is a frame that's a link to it.
+mkdir linked
+cp usual.txt mine.txt
+ln -s mine.txt soft
+ln mine.txt linked/0100.ppm
+ln -s ../mine.txt linked/0240.ppm
+exits_with() {
+  expected=$1
+  shift
+  code=0
+  "$PROGRAM" "$@" 2> message || code=$?
+  [ $code -eq "$expected" ]
+}
+exits_with 2 sound --aid mine.txt -o soft
+exits_with 2 frame 0 --aid /dev/stdin -o mine.txt < mine.txt
+exits_with 2 film linked --aid soft --week 1
+exits_with 1 film linked --aid mine.txt --every 240
+[ "$(ls linked | wc -l)" -eq 2 ]
+cmp mine.txt usual.txt
+
+# A fitting can still come down a pipe, and a picture go down one.
+"$PROGRAM" aid | "$PROGRAM" frame 1 --width 96 --aid /dev/stdin -o /dev/stdout | cmp - frames/0001.ppm
