@@ -460,3 +460,16 @@ test "a copy of the fitting is replaced, and a fitting among the frames is left 
     expect is_ppm("d/0000.ppm", 16, 9) and read_file("d/0001.ppm") == my_fitting
   })
 }
+
+test "a shorter film is refused by a folder that has the old one's ending" with scenarios {
+  with_tool(() => {
+    write_file("five.txt", my_fitting)
+    for name in ["1199.ppm", "1200.ppm", "1679.ppm", "2000.txt", "12000.ppm"] {
+      write_file("d/{name}", "old")
+    }
+
+    result = run_command("film d --aid five.txt --week 1 --every 120 --width 16")
+    expect result.exit_code == 2 and result.stdout == "" and result.stderr.contains("1200.ppm")
+    expect run_command("film d --week 1 --every 120 --width 16") == CommandResult {}
+  })
+}
