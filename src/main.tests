@@ -1,5 +1,6 @@
 // These tests run the real main on a simulated machine.
 import file_details
+import random
 import system { FakeDisk }
 import server/scenarios {
   CommandResult, main_host, read_file, read_file_bytes, run_command, write_file,
@@ -471,5 +472,36 @@ test "a shorter film is refused by a folder that has the old one's ending" with 
     result = run_command("film d --aid five.txt --week 1 --every 120 --width 16")
     expect result.exit_code == 2 and result.stdout == "" and result.stderr.contains("1200.ppm")
     expect run_command("film d --week 1 --every 120 --width 16") == CommandResult {}
+  })
+}
+
+// None of these is a frame's name, though each has a number past the end of any film.
+const other_names = [
+  "02400.ppm", "24000.ppm", "+2400.ppm", "2e10.ppm", "2400.PPM", "2400.ppm~", "2400.ppm.ppm",
+  "2400.txt", "2400", ".2400.ppm", "a2400.ppm", "older/2400.ppm",
+]
+
+test "film leaves no frame after its ending, or else names the first and changes nothing"
+    with scenarios {
+  set_time_limit(120s)
+  weeks = each(5, 7, 10)
+  end = weeks * 240
+  var dice = random.new(weeks * 100 + each(0..12))
+  old_frames =
+    [0, end - 1, end, end + 1, end + dice.below(5000), 9999].filter(_ => dice.below(3) == 0)
+  part = ["--every 700", "--week 1 --every 240", "--week {weeks} --every 239"][dice.below(3)]
+  with_tool(() => {
+    write_file("fit.txt", "1 50 85 90 95\n2 44 30 24 24\n{weeks} 44 30 12 20\n")
+    for name in other_names { write_file("d/{name}", "mine") }
+    for number in old_frames { write_file("d/{number.zero_pad(4)}.ppm", "old") }
+    before = all_files()
+    result = run_command("film d --aid fit.txt --width 16 {part}")
+    if old_frames.filter(number => number >= end).min() is some(first) {
+      expect result.exit_code == 2 and result.stderr.contains("d/{first}.ppm")
+      expect all_files() == before
+    } else {
+      expect result == CommandResult {} and all_files() != before
+      expect other_names.all(name => read_file("d/{name}") == "mine")
+    }
   })
 }
