@@ -46,7 +46,8 @@
 - Only houses block sound. Trees, buses and people don't.
 - Nothing is left to chance: a frame is the same on every run.
 - A width is from 16 to 7,680 pixels, and the height is 9/16 of it, rounded down.
-- `film` names each file by its frame's number, as in 0720.ppm. It makes the folder, replaces frames of the same name and leaves other files alone.
+- `film` names each file by its frame's number, as in 0720.ppm. It makes the folder, replaces frames of the same name and leaves other files alone. Stopping it can leave a hidden file.
+- A frame's name is exactly four digits and `.ppm`. If the folder has one that's numbered past the whole film's last, whatever `--week` or `--every` chooses, that's a wrong command line, and `film` names the lowest. Only the name counts, so it may be a link or a folder.
 - Saving over the fitting, by any name for that file, is a wrong command line. That includes a frame that `film` is about to save.
 - `film` never saves through a link, and can't see where one leads if it leaves the folder. With `--aid`, such a link at a chosen frame's name stops it with exit code 1 before it saves anything.
 - The exit code is 2 for a wrong command line or a refused fitting, and 1 if something can't be read or saved. A frame or a week past the film's end is a wrong command line. If the output pipe closes, it's 1 for `film`, `diary`, `aid` and `chart`, and 141 for the others.

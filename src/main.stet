@@ -91,7 +91,21 @@ fn check_not_fitting(target: Path, aid: cli.File?) {
 
 fn save(out: cli.File?, contents: [u8]) { io.save_or_print(out?.path(), add => add(contents)) }
 
-fn frame_file(folder: Path, number: walk.Frame) -> Path { "{folder}/{number.zero_pad(4)}.ppm" }
+fn frame_file(folder: Path, number: Int) -> Path { "{folder}/{number.zero_pad(4)}.ppm" }
+
+// The number in a frame's name, which is exactly four digits and .ppm.
+fn frame_number(name: Str) -> Int? {
+  digits = try name.strip_suffix(".ppm")
+  if digits.size == 4 { digits.parse_digits(10) } else { none }
+}
+
+// Refuses a folder that has frames of a longer film, which would play after this one's ending.
+fn check_no_later_frames(folder: Path, last: walk.Frame) {
+  if io.stat(folder)?.kind != :folder { return }
+  numbers = io.list_names(folder).filter_map(name => frame_number(name))
+  lowest = numbers.filter(number => number > last).min() else return
+  fail cli.invalid("street", "{frame_file(folder, lowest)} is past this film's last frame, {last}")
+}
 
 fn save_film(story: Story, reel: Reel, aid: cli.File?) {
   weeks = story.aid.last_week()
@@ -105,6 +119,7 @@ fn save_film(story: Story, reel: Reel, aid: cli.File?) {
   folder = reel.folder.path()
   if folder is some(path) {
     for number in numbers { check_not_fitting(frame_file(path, number), aid) }
+    check_no_later_frames(path, weeks * walk.ticks - 1)
     io.make_folders(path)
   }
 

@@ -91,3 +91,9 @@ cmp mine.txt usual.txt
 
 # A fitting can still come down a pipe, and a picture go down one.
 "$PROGRAM" aid | "$PROGRAM" frame 1 --width 96 --aid /dev/stdin -o /dev/stdout | cmp - frames/0001.ppm
+
+# The usual film is refused by the longest one's folder, which stays as it was.
+cat long/*.ppm > before
+exits_with 2 film long --week 1 --width 32
+grep -q 1680.ppm message
+cat long/*.ppm | cmp - before
