@@ -505,3 +505,17 @@ test "film leaves no frame after its ending, or else names the first and changes
     }
   })
 }
+
+test "the plain sheet has a late turning point, and its first two lines in full" with scenarios {
+  faint = "1 94 120 120 120\n2 94 61 54 49\n10 94 61 20 49\n"
+  story = Story.tell(Fitting.parse(faint))
+  pictures = [40, 461].map(number => film.frame(story, Time.of_frame(number), 480, :page))
+  top_row = raster.tile(pictures, 2, 10, palette.paper).pixels
+  with_tool(() => {
+    write_file("faint.txt", faint)
+    expect run_command("sheet --aid faint.txt --width 480 -o faint.ppm") == CommandResult {}
+    saved = read_file_bytes("faint.ppm") else panic("it was saved")
+    is_same = saved.starts_with(concat(["P6\n990 1690\n255\n", top_row]))
+    expect is_same
+  })
+}
