@@ -1,7 +1,7 @@
 // These tests draw fittings at random, and check what has to hold whichever one is given.
 import random
 import ./caption { expect_true_lines }
-import ./film { pictures_of }
+import ./film { expect_telling_sheet, pictures_of }
 import ./fitting { fitting_of }
 import ./sounds { Arrival, Sound, Soundscape }
 import ./story { Story }
@@ -117,6 +117,7 @@ test "it's far too much before it's tidy, the whistle comes last, and no line is
   }
 
   expect_true_lines(story)
+  expect_telling_sheet(story)
 }
 
 test "changing the later weeks changes no earlier walk's frames, or its lines in the diary" {

@@ -265,3 +265,9 @@ test "the bars grow over the first 18 frames after an adjustment, and otherwise 
     }
   }
 }
+
+// The first tick of a walk before the last at which its line is true. It's none if it has no line.
+pub fn line_comes_true(story: Story, week: Week) -> Int? {
+  moment = if week == 1 { first_heard(story, :buses) } else { news_of(story, week)?.1 }
+  moment.map(then => max(then.tick, 0))
+}

@@ -1,3 +1,4 @@
+import ./caption { line_comes_true }
 import ./fitting { Fitting, harsh, patient }
 import ./motifs
 import ./picture { Mark }
@@ -356,6 +357,26 @@ test "without a chosen moment, the sheet's lines are as faint as the film's" {
   expect frame(story, moments[1], 96) != frame(story, moments[1], 96, :page)
   expect sheet(story, 96)
     == raster.tile(moments.map(now => frame(story, now, 96)), 2, 2, palette.paper)
+}
+
+// Each walk before the last keeps its best moment unless its line comes true later, and has that
+// line in full. The last walk's two pictures are the film's.
+pub fn expect_telling_sheet(story: Story) {
+  last = story.aid.last_week()
+  pictures = List.filled_by(last - 1, i => {
+    week = i + 1
+    best = best_tick(caption.Line.of(story, week))
+    frame(story, Time { week, tick: max(best, line_comes_true(story, week) else best) }, 96, :page)
+  }) + [105, 239].map(tick => frame(story, Time { week: last, tick }, 96))
+
+  is_same = sheet(story, 96) == raster.tile(pictures, 2, 2, palette.paper)
+  expect is_same
+}
+
+test "however late she hears things, the plain sheet has each walk's line in full" {
+  set_time_limit(120s)
+  from = each(0, 30, 150, 200)
+  expect_telling_sheet(hearing_only(Story.tell(patient()), note => note.arrival.tick >= from))
 }
 
 test "a sheet of ten walks has eleven pictures, and paper in the twelfth place" {
