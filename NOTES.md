@@ -1,7 +1,7 @@
 # Notes
 
 ## Open questions
-- Should `sheet --at N` print a line that isn't true yet at frame N? Each walk's line is to be in full ink, but at `--at 40` she hasn't yet heard the cello, and rule 7 outranks that. So just those pictures show only the week's name. In the usual fitting that's week 2 before frame 51 of its walk, week 4 before 86, week 5 before 1 and week 6 before 120.
+None.
 
 ## Rules that must always hold
 1. Every sound is being made from the first frame, his whistling too. Only her hearing changes: every walk has exactly the same sounds.
@@ -18,6 +18,7 @@
 12. Giving back what `aid` prints changes no byte of any output.
 13. Above its margin, each picture on the sheet is the film's own frame, pixel for pixel.
 14. No command replaces the fitting that it was given, and a refused command changes no file.
+15. On any sheet, no line is half-faded, and none is printed before it's true.
 
 ## Other rules
 - In the usual fitting the aid is adjusted before weeks 2, 3, 4 and 7. In weeks 5 and 6 only she changes.
@@ -40,7 +41,7 @@
 - In the film, the line beside the week's name is blank until its moment, then fades in over 18 frames and stays. The first walk's shows from the first frame if she has heard a bus by then, and otherwise waits for one: with a low level of 90 dB or more in week 1, until frame 11 or 30. The last walk's waits for 150 frames.
 - Each walk between takes the first line that applies, and it waits until that happens in that walk: her strain first becomes full, the last street sound settles, a lesson begins, she first hears the sparrows, she first hears the cello. With none, only the week's name shows.
 - The aid's bars have one scale in every fitting. They stand still in the first walk, and grow over the first 18 frames of a walk whose setting is new.
-- Without `--at`, which moment of a walk is on the sheet goes by the walk's line. The line is as the film has it, and may not have appeared by then.
+- Without `--at`, which moment of a walk is on the sheet goes by the walk's line. If the line isn't true yet at that moment, the sheet takes the frame at which it comes true, and either way it's in full ink. The last walk's first picture has no line.
 - With `--at`, a line is in full ink from the very frame that it comes true. The last walk's is true all along, so it's printed whatever N is, without the film's wait of 150 frames.
 - The soundtrack has one gain for the whole film, so a later week's setting can change how loud an earlier walk is in the file.
 - Only houses block sound. Trees, buses and people don't.

@@ -9,7 +9,7 @@ import ./shapes { point }
 import ./sounds { Pitch, Sound }
 import ./story { Story }
 import ./street
-import ./walk { Time, Week }
+import ./walk { Tick, Time, Week }
 
 const top = 50.8
 const width = F64(street.columns)
@@ -56,6 +56,15 @@ fn Line.is_true(self, story: Story, now: Time) -> Bool {
     :whistle => true
     :blank => false
   }
+}
+
+// The first tick of a walk, from `earliest` on, at which the line is true.
+pub fn Line.first_true_tick(self, story: Story, week: Week, earliest: Tick) -> Tick? {
+  for tick in earliest..walk.ticks {
+    if @is_true(story, Time { week, tick }) { return tick }
+  }
+
+  none
 }
 
 // In the film, the last line waits until the viewer has had time to wonder about the yellow dots.

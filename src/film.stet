@@ -16,7 +16,7 @@ import ./sounds { Sound }
 import ./story { Story }
 import ./street { House }
 import ./surprises { Surprise }
-import ./walk { Bus, Tick, Time }
+import ./walk { Bus, Tick, Time, Week }
 
 pub type Width = Int where 16 <= it <= 7680, "a width is from 16 to 7680 pixels"
 
@@ -138,7 +138,7 @@ pub fn frame(story: Story, now: Time, width: Width, medium: Medium = :film) -> I
 }
 
 // The moment of a walk that best shows what its line is about.
-table best_tick(line: caption.Line) -> Int {
+table best_tick(line: caption.Line) -> Tick {
   :buses              => 40
   :cello              => 160
   :sparrows or :blank => 120
@@ -148,7 +148,14 @@ table best_tick(line: caption.Line) -> Int {
   :whistle            => 105
 }
 
-// A moment from each walk, and the last frame. The moment is `at`, or else each walk's best.
+// A walk's best moment, or the one at which its line comes true if that's later.
+fn telling_tick(story: Story, week: Week) -> Tick {
+  line = caption.Line.of(story, week)
+  best = best_tick(line)
+  line.first_true_tick(story, week, best) else best
+}
+
+// A moment from each walk, and the last frame. The moment is `at`, or else each walk's own.
 fn highlights(story: Story, at: Tick? = none) -> List<Time> {
   spec weeks = story.aid.last_week()
   claim result.size == weeks + 1 and result[weeks] == Time { week: weeks, tick: 239 }
@@ -157,15 +164,17 @@ fn highlights(story: Story, at: Tick? = none) -> List<Time> {
   }
 
   last = story.aid.last_week()
-  List.filled_by(last, i => Time {
-    week: i + 1,
-    tick: at else best_tick(caption.Line.of(story, i + 1)),
-  }) + [Time { week: last, tick: walk.ticks - 1 }]
+  List.filled_by(last, i => Time { week: i + 1, tick: at else telling_tick(story, i + 1) })
+    + [Time { week: last, tick: walk.ticks - 1 }]
 }
 
 // The whole story on one page, two frames to a row.
 pub fn sheet(story: Story, width: Width, at: Tick? = none) -> Image {
-  medium: Medium = if at is none { :film } else { :page }
-  panels = parallel.map(highlights(story, at), now => frame(story, now, width, medium))
+  panels = parallel.map(highlights(story, at), now => {
+    // The last walk's own moment comes before the film shows its line, and keeps that surprise.
+    medium: Medium = if at is none and story.is_last_walk(now) { :film } else { :page }
+    frame(story, now, width, medium)
+  })
+
   raster.tile(panels, 2, width / 48, palette.paper)
 }

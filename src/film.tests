@@ -351,12 +351,16 @@ test "the sheet has a frame from each week in order, and then the last frame" {
     == raster.tile(moments.map(now => frame(story, now, 48)), 2, 1, palette.paper)
 }
 
-test "without a chosen moment, the sheet's lines are as faint as the film's" {
+test "without a chosen moment, the sheet has a line in full that's still faint in the film" {
   story = hearing_only(Story.tell(), note => note.sound() != :cello or note.arrival.tick >= 150)
   moments = highlights(story)
   expect frame(story, moments[1], 96) != frame(story, moments[1], 96, :page)
-  expect sheet(story, 96)
-    == raster.tile(moments.map(now => frame(story, now, 96)), 2, 2, palette.paper)
+  expect sheet(story, 96) == raster.tile(
+    moments.map(now => frame(story, now, 96, if now.week < 7 { :page } else { :film })),
+    2,
+    2,
+    palette.paper,
+  )
 }
 
 // Each walk before the last keeps its best moment unless its line comes true later, and has that
