@@ -223,3 +223,20 @@ test "the buses settle at frame 705, and open the fourth walk just as they do th
     else panic("there are three")
   expect fourth == fifth and fifth == sixth and sixth > 0.0
 }
+
+// How much her strain and her lessons change a note's amplitude. `fresh` has neither.
+fn gain(story: Story, fresh: Story, note: Heard) -> F64 {
+  loudness(story, note) / loudness(fresh, note)
+}
+
+test "a note from before a walk is as loud as if it had reached her at the first frame" {
+  set_time_limit(120s)
+  story = Story.tell(each(Fitting.usual(), late(), quick(), harsh()))
+  fresh = hearing_only(story, _ => false)
+  for note in story.heard {
+    // These are the notes that are still ringing when their walk begins.
+    if not (-timbre(note.sound()).ticks < note.arrival.tick < 0) { continue }
+    on_time = Heard { ..note, arrival: sounds.Arrival { ..note.arrival, tick: 0 } }
+    expect gain(story, fresh, note).is_near(gain(story, fresh, on_time), 0.000001)
+  }
+}
