@@ -30,7 +30,7 @@ None.
 - The street has been going for five seconds when a walk begins, so its first frame already has blooms. The diary counts the notes of those seconds too.
 - The dots on the ground retrace a low or middle note's wave front, slowed down, after she has heard it. They stop once she has learned the sound.
 - Her strain grows with the sounds that she has met and not yet learned. It makes a sound larger, wilder and louder by the share of it that she hasn't yet learned: fully before the lesson, by half as much halfway through, and not at all afterwards. A sound is quieter once she has learned it.
-- A note is louder the more clearly she hears it. Its volume is set as it reaches her, and doesn't change if a lesson ends while it rings.
+- A note is louder the more clearly she hears it. Its volume is set as it reaches her, and doesn't change if a lesson ends while it rings. A note from the five seconds before a walk is as loud as if it had reached her at the first frame.
 - From the walk after the first that ends with her strain full, she learns whichever unfamiliar sound she hears next, and each takes two and a half seconds, as its shapes fly to the doorway from where she heard the note. A lesson can run on into the next walk, and the diary then lists it there.
 - The buses settle on the depot, the sparrows on the house with the nest and the bicycle on the cycle shop. The whistle settles nowhere, and stays beside her.
 - A learned sound still blooms at its source, but small. Its doorway keeps its pattern even when she can't hear it, and the pattern swells when she does.

@@ -54,8 +54,11 @@ fn semitones(note: sounds.Note) -> Int {
 fn play(edit samples: List<F64>, story: Story, heard: Heard) {
   sound = heard.sound()
   tone = timbre(sound)
-  tameness = story.settled(sound, heard.time())
-  wildness = story.strain(heard.time()) * (1.0 - tameness)
+
+  // A note from before the walk finds her as she is at its first frame, and not in the walk before.
+  now = Time { week: heard.week, tick: max(heard.arrival.tick, 0) }
+  tameness = story.settled(sound, now)
+  wildness = story.strain(now) * (1.0 - tameness)
   volume = tone.volume * heard.clarity() * (1.0 + wildness * 1.5) * (1.0 - tameness * 0.65)
   hertz = tone.hertz * (F64(semitones(heard.arrival.note)) / 12.0).exp2()
   start = heard.arrival.tick * samples_per_tick

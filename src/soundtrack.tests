@@ -154,7 +154,7 @@ test "strain lifts each note only by the share of its sound that she hasn't yet 
   story = Story.tell(each(Fitting.usual(), quick()))
   calm = unstrained(story, sound)
   for note in calm.heard {
-    now = note.time()
+    now = Time { week: note.week, tick: max(note.arrival.tick, 0) }
     unlearned = if story.lesson(sound) is some(lesson) {
       1.0 - F64(now.since(lesson.time()).clamp(0, 30)) / 30.0
     } else {
