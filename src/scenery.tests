@@ -17,3 +17,27 @@ test "no piece of cloud appears from nowhere in frame 1027" {
   // Drifting changes only the pixels at a cloud's two round ends.
   expect changed <= 3 * 40
 }
+
+// The left and right ends of what can be seen of each cloud, however the camera trembles.
+fn clouds_in_view(now: Time) -> List<(F64, F64)> {
+  var canvas = Picture {}
+  draw_sky(edit canvas, now)
+  canvas.marks.filter(mark => mark.opacity < 1.0).map(cloud => {
+    xs = cloud.shape.outlines.flat_map(outline => outline.map(p => p.x.clamp(-0.2, 96.2)))
+    (xs.min() else panic("it has corners"), xs.max() else panic("it has corners"))
+  })
+}
+
+test "in every week a cloud only drifts, and comes and goes at the edges" {
+  week: Week = each(1..=10)
+  for tick in 1..walk.ticks {
+    before = clouds_in_view(Time { week, tick: tick - 1 })
+    after = clouds_in_view(Time { week, tick })
+    expect before.size == 4 and after.size == 4
+    for i, (left, right) in after {
+      (was_left, was_right) = before[i]
+      is_out_of_view = left == right and was_left == was_right
+      expect is_out_of_view or (0.0 <= left - was_left < 0.02 and 0.0 <= right - was_right < 0.02)
+    }
+  }
+}
