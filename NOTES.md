@@ -27,6 +27,7 @@ None.
 - A sound has settled before the last walk only if the diary lists it as learned in an earlier week.
 - The small daily surprises are silent. The last walk has the snail, and the others take the other six in turn, starting over in week 7.
 - Spring comes on in the sky and the trees by the week's number, and stays as it is after week 7. "Only her hearing changes" is about the sounds.
+- Clouds drift in and out at the edges, and never appear or vanish during a walk. They're somewhere else on each walk.
 - The street has been going for five seconds when a walk begins, so its first frame already has blooms. The diary counts the notes of those seconds too.
 - The dots on the ground retrace a low or middle note's wave front, slowed down, after she has heard it. They stop once she has learned the sound.
 - Her strain grows with the sounds that she has met and not yet learned. It makes a sound larger, wilder and louder by the share of it that she hasn't yet learned: fully before the lesson, by half as much halfway through, and not at all afterwards. A sound is quieter once she has learned it.

@@ -26,7 +26,8 @@ pub fn draw_sky(edit canvas: Picture, now: Time) {
 
   canvas.fill(disc(point(64.2, 7.4 - season * 4.2), 2.4), 0xfff1ea)
   for cloud in 0..4 {
-    x = (F64(cloud * 27 + now.week * 11) + F64(now.tick) * 0.015).floor_mod(110.0) - 7.0
+    // A cloud reaches 9.4 cells past x, so it's out of sight on both sides when it starts over.
+    x = (F64(3 + cloud * 27 + now.week * 11) + F64(now.tick) * 0.015).floor_mod(110.0) - 10.0
     y = 1.2 + F64(cloud % 2) * 1.1
     puffs = [
       line(point(x, y), point(x + 6.0, y), 0.8),
