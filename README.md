@@ -24,12 +24,14 @@ A woman and her husband take the same walk to the bakery for seven weeks, while 
     tmp/main aid                               # how the aid is set in each week
     tmp/main chart                             # each sound's level, and how much of it she hears
 
-The frames are meant to be shown at 12 a second, and last 140 seconds. They're 960 by 540 unless you give `--width`, and take some seconds to paint. `film -` prints them one after another, for a video encoder to read.
+The frames are meant to be shown at 12 a second, and last 140 seconds. They're 960 by 540 unless you give `--width`, and take some seconds to paint. `film -` prints them one after another, for a video encoder to read. `film` refuses a folder that holds a frame past this film's last, since that would play after the ending.
+
+`sheet` takes a telling moment from each walk, no sooner than its line is true, and prints the line in full ink. The last walk has two pictures, and only the second has its line.
 
 `sheet --at N` takes frame N of each walk, from 0 to 239, and then the film's last frame. Each picture is as the film has it, except that its line is in full ink. A line that isn't true yet at that moment is left out, so in the usual fitting they're all there from `--at 120` on.
 
 ## Fitting the aid yourself
-Every command takes `--aid FILE`, and the story follows it.
+Every command takes `--aid FILE`, and the story follows it. No command saves over that file, by any name.
 
     tmp/main aid > mine.txt                    # edit this, with chart's levels beside you
     tmp/main sheet --aid mine.txt -o mine.ppm
@@ -89,11 +91,13 @@ Nothing is left to chance, so a test of every note or every frame covers all tha
 - No caption says a thing before it's true, and each then fades in and stays. With `sheet --at`, it's in full from that frame, and the rest of the margin is as in the film.
 - No shape but the whistle's is yellow, or has a color that could mix to yellow at an edge.
 - Her strain makes a note louder only by the share of its sound that she hasn't yet learned, and leaves a learned sound's blooms alone.
+- A note that rings into a walk from before it is as loud as it would be at the first frame.
+- Clouds only drift, and come and go at the edges. This covers all ten weeks.
 - The saved soundtrack has every note that she hears during a walk, with the walks in order.
 
 Other fittings are too many to try them all, so these are tested on some:
 - On 72 random fittings, a separate model agrees on which are refused, for which sound, and when each sound settles.
-- On every frame of 16 random ones, it's far too much before it's tidy, the whistle comes last, and each walk between the first and the last has the right line at the right time, in the film and with `sheet --at`.
+- On every frame of 16 random ones, it's far too much before it's tidy, the whistle comes last, and each walk between the first and the last has the right line at the right time, in the film and with `sheet --at`. Their plain sheets have the right moments, with the lines in full.
 - On eight, changing the later weeks changes no earlier walk's lines in the diary, or four of its frames.
 - The rules about discs, yellow and learned sounds are also tested on chosen walks of a very loud fitting, a long one or a short one.
 - Any fitting reads back from what `aid` prints. For the usual one and a ten-week one, giving it back changes no byte that a command prints.
@@ -106,6 +110,7 @@ These are tested on samples:
 - In the finished pixels, each sound opens at its source, the fourth week is crowded, and each pattern is on its own doorway.
 - In the WAV file, a note of each sound begins in the frame that it blooms, at about its pitch. A note that she hears clearly is louder than one that she only just hears.
 - Above its margin, each picture of `sheet --at` is the film's own frame, pixel for pixel.
+- No command saves over its fitting, by another spelling or a link, and `film` leaves no frame after its ending. Those refusals change no file.
 - The painter, the commands, and the PPM and WAV formats.
 
 No test can say whether the street is beautiful. The soundtrack's levels have been measured, but nobody has listened to it.
