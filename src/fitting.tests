@@ -30,6 +30,24 @@ pub fn harsh() -> Fitting {
   fitting_of([[1, 10, 67, 61, 58], [2, 10, 67, 21, 10], [3, 10, 10, 21, 10], [6, 10, 10, 10, 10]])
 }
 
+// This one lets in the whole street in the second week, and the whistle in the last.
+pub fn sudden(last: Week) -> Fitting {
+  fitting_of([[1, 50, 85, 90, 95], [2, 44, 30, 24, 24], [last, 44, 30, 12, 20]])
+}
+
+// This one takes five weeks, which is as few as there can be.
+pub fn five_weeks() -> Fitting { sudden(5) }
+
+// With this one she learns the buses late in the third walk, and the next three have one setting.
+pub fn late() -> Fitting {
+  fitting_of([[1, 50, 85, 90, 95], [2, 50, 59, 52, 49], [7, 50, 59, 20, 49]])
+}
+
+// This one is as faint as can be, so its lines come true late in their walks.
+pub fn faint() -> Fitting {
+  fitting_of([[1, 94, 120, 120, 120], [2, 94, 61, 54, 49], [10, 94, 61, 20, 49]])
+}
+
 test "a week that isn't listed keeps the setting before it" {
   aid = Fitting.usual()
   expect List.filled_by(7, i => aid.setting(i + 1).high) == [90, 80, 38, 24, 24, 24, 12]

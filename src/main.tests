@@ -5,6 +5,7 @@ import system { FakeDisk }
 import server/scenarios {
   CommandResult, main_host, read_file, read_file_bytes, run_command, write_file,
 }
+import ./fitting { faint, five_weeks, patient, quick, sudden }
 import ./palette
 import ./raster { Image }
 
@@ -119,10 +120,9 @@ test "sheet --at 160 has frame 1600 with its line in full" with scenarios {
 
 test "sheet --at 239 follows a fitting, and has its last frame twice" with scenarios {
   set_time_limit(120s)
-  five = "1 50 85 90 95\n2 44 30 24 24\n5 44 30 12 20\n"
-  expected = pasted(Story.tell(Fitting.parse(five)), [239, 479, 719, 959, 1199, 1199], 320).to_ppm()
+  expected = pasted(Story.tell(five_weeks()), [239, 479, 719, 959, 1199, 1199], 320).to_ppm()
   with_tool(() => {
-    write_file("five.txt", five)
+    write_file("five.txt", five_weeks().to_text())
     expect run_command("sheet --aid five.txt --at 239 --width 320 -o 239.ppm") == CommandResult {}
     is_same = read_file_bytes("239.ppm") == expected
     expect is_same
@@ -286,7 +286,7 @@ test "the diary follows a patient fitting for ten weeks" with scenarios {
 }
 
 test "frame and film reach the end of a longer fitting" with scenarios {
-  expected = film.frame(Story.tell(fitting.patient()), Time { week: 10, tick: 239 }, 960).to_ppm()
+  expected = film.frame(Story.tell(patient()), Time { week: 10, tick: 239 }, 960).to_ppm()
   with_tool(() => {
     write_file("patient.txt", patient_text)
     expect run_command("frame 2399 --aid patient.txt -o 2399.ppm") == CommandResult {}
@@ -306,7 +306,7 @@ test "a shorter fitting's film ends sooner" with scenarios {
     ("film a --week 7 --every 240 --width 16", 2),
   )
   with_tool(() => {
-    write_file("quick.txt", fitting.quick().to_text())
+    write_file("quick.txt", quick().to_text())
     expect Int(run_command("{arguments} --aid quick.txt").exit_code) == exit_code
     expect (is_ppm("a", 16, 9) or is_ppm("a/1200.ppm", 16, 9)) == (exit_code == 0)
   })
@@ -329,7 +329,7 @@ test "a refused fitting exits with 2, and prints and saves nothing" with scenari
       "line 5",
     ),
     ("1 50 85 90 95\n2 48 42 80 90\n4 44 30 20 24\n7 44 30 12 20\n", "whistle"),
-    ("1 50 85 90 95\n2 44 30 24 24\n4 44 30 12 20\n", "bell"),
+    (sudden(4).to_text(), "bell"),
     ("", "no settings"),
   )
   with_tool(() => {
@@ -385,12 +385,12 @@ test "chart follows a quick fitting" with scenarios {
     whistle (high, 20 dB): 0 0 0 0 0 150 of 150
     """
   with_tool(() => {
-    write_file("quick.txt", "1 50 85 90 95\n2 44 40 45 45\n6 44 30 20 45\n")
+    write_file("quick.txt", quick().to_text())
     expect run_command("chart --aid quick.txt") == CommandResult { stdout: "{expected}\n" }
   })
 }
 
-const my_fitting = "# my first try\n1 50 85 90 95\n2 44 30 24 24\n5 44 30 12 20\n"
+const my_fitting: Text = "# my first try\n{five_weeks().to_text()}"
 
 test "a picture or a soundtrack isn't saved over its fitting" with scenarios {
   command =
@@ -399,8 +399,7 @@ test "a picture or a soundtrack isn't saved over its fitting" with scenarios {
     write_file("mine.txt", my_fitting)
     result = run_command(command)
     expect result.exit_code == 2 and result.stdout == "" and result.stderr.contains("mine.txt")
-    expect run_command("aid --aid mine.txt").stdout
-      == "# week low middle high highest\n1 50 85 90 95\n2 44 30 24 24\n5 44 30 12 20\n"
+    expect run_command("aid --aid mine.txt").stdout == five_weeks().to_text()
   })
 }
 
@@ -491,7 +490,7 @@ test "film leaves no frame after its ending, or else names the first and changes
     [0, end - 1, end, end + 1, end + dice.below(5000), 9999].filter(_ => dice.below(3) == 0)
   part = ["--every 700", "--week 1 --every 240", "--week {weeks} --every 239"][dice.below(3)]
   with_tool(() => {
-    write_file("fit.txt", "1 50 85 90 95\n2 44 30 24 24\n{weeks} 44 30 12 20\n")
+    write_file("fit.txt", sudden(weeks).to_text())
     for name in other_names { write_file("d/{name}", "mine") }
     for number in old_frames { write_file("d/{number.zero_pad(4)}.ppm", "old") }
     before = all_files()
@@ -507,12 +506,11 @@ test "film leaves no frame after its ending, or else names the first and changes
 }
 
 test "the plain sheet has a late turning point, and its first two lines in full" with scenarios {
-  faint = "1 94 120 120 120\n2 94 61 54 49\n10 94 61 20 49\n"
-  story = Story.tell(Fitting.parse(faint))
+  story = Story.tell(faint())
   pictures = [40, 461].map(number => film.frame(story, Time.of_frame(number), 480, :page))
   top_row = raster.tile(pictures, 2, 10, palette.paper).pixels
   with_tool(() => {
-    write_file("faint.txt", faint)
+    write_file("faint.txt", faint().to_text())
     expect run_command("sheet --aid faint.txt --width 480 -o faint.ppm") == CommandResult {}
     saved = read_file_bytes("faint.ppm") else panic("it was saved")
     is_same = saved.starts_with(concat(["P6\n990 1690\n255\n", top_row]))

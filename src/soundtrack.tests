@@ -1,4 +1,4 @@
-import ./fitting { Fitting, fitting_of, harsh, patient, quick }
+import ./fitting { Fitting, harsh, late, patient, quick }
 import ./spread
 import ./story { hearing_only, unstrained }
 
@@ -207,11 +207,6 @@ test "the saved file is as long as the fitting makes the film" {
   track = saved(story)
   first = track.samples.find_where(sample => sample != 0.0) else panic("it's silent")
   expect track.frame_at(first) == 2160 and track.frame_at(track.samples.size) == 2400
-}
-
-// She learns the buses late in the third walk, and the next three have one setting.
-fn late() -> Fitting {
-  fitting_of([[1, 50, 85, 90, 95], [2, 50, 59, 52, 49], [7, 50, 59, 20, 49]])
 }
 
 test "the buses settle at frame 705, and open the fourth walk just as they do the next two" {
