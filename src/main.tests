@@ -5,7 +5,7 @@ import system { FakeDisk }
 import server/scenarios {
   CommandResult, main_host, read_file, read_file_bytes, run_command, write_file,
 }
-import ./fitting { faint, five_weeks, patient, quick, sudden }
+import ./fitting { faint, five_weeks, late, patient, quick, sudden }
 import ./palette
 import ./raster { Image }
 
@@ -330,6 +330,8 @@ test "a refused fitting exits with 2, and prints and saves nothing" with scenari
     ),
     ("1 50 85 90 95\n2 48 42 80 90\n4 44 30 20 24\n7 44 30 12 20\n", "whistle"),
     (sudden(4).to_text(), "bell"),
+    ("1 94 66 61 58\n2 44 30 24 24\n7 44 30 12 20\n", "dog"),
+    ("1 50 85 90 95\n2 44 30 24 50\n7 44 30 12 20\n", "watering can"),
     ("", "no settings"),
   )
   with_tool(() => {
@@ -515,5 +517,96 @@ test "the plain sheet has a late turning point, and its first two lines in full"
     saved = read_file_bytes("faint.ppm") else panic("it was saved")
     is_same = saved.starts_with(concat(["P6\n990 1690\n255\n", top_row]))
     expect is_same
+  })
+}
+
+test "the diary follows a fitting that leaves two weeks with nothing new" with scenarios {
+  expected = """
+    Week 1: she hears 30 of the 900 notes that come her way.
+      New: buses.
+    Week 2: she hears 329 of the 900 notes that come her way.
+      New: bell, cello, dog, hammer, sparrows, chain, cups, scissors, watering can, paper bag.
+      It's far too much.
+    Week 3: she hears 329 of the 900 notes that come her way.
+      Learned: sparrows, dog, cups, hammer, paper bag, scissors, buses.
+    Week 4: she hears 329 of the 900 notes that come her way.
+      Learned: watering can, cello, chain, bell.
+    Week 5: she hears 329 of the 900 notes that come her way.
+    Week 6: she hears 329 of the 900 notes that come her way.
+    Week 7: she hears 586 of the 900 notes that come her way.
+      New: whistle.
+    """
+  with_tool(() => {
+    write_file("late.txt", late().to_text())
+    expect run_command("diary --aid late.txt") == CommandResult { stdout: "{expected}\n" }
+  })
+}
+
+test "chart follows a faint fitting for ten weeks" with scenarios {
+  expected = """
+    buses (low, 94 dB): 1 1 1 1 1 1 1 1 1 1 of 30
+    bell (middle, 65 dB): 0 6 6 6 6 6 6 6 6 6 of 11
+    cello (middle, 61 dB): 0 8 8 8 8 8 8 8 8 8 of 37
+    dog (middle, 66 dB): 0 14 14 14 14 14 14 14 14 14 of 22
+    hammer (high, 55 dB): 0 3 3 3 3 3 3 3 3 30 of 49
+    sparrows (high, 60 dB): 0 94 94 94 94 94 94 94 94 150 of 233
+    chain (high, 54 dB): 0 1 1 1 1 1 1 1 1 68 of 73
+    cups (highest, 57 dB): 0 39 39 39 39 39 39 39 39 39 of 64
+    scissors (highest, 50 dB): 0 16 16 16 16 16 16 16 16 16 of 81
+    watering can (highest, 49 dB): 0 9 9 9 9 9 9 9 9 9 of 69
+    paper bag (highest, 56 dB): 0 57 57 57 57 57 57 57 57 57 of 81
+    whistle (high, 20 dB): 0 0 0 0 0 0 0 0 0 150 of 150
+    """
+  with_tool(() => {
+    write_file("faint.txt", faint().to_text())
+    expect run_command("chart --aid faint.txt") == CommandResult { stdout: "{expected}\n" }
+  })
+}
+
+test "aid prints a fitting from another editor in its own form" with scenarios {
+  text = "\u{feff}1 50 85 90 95\r\n02 44 30 24 24\r\n3 44 30 24 24 # no change\r\n5 44 30 12 20"
+  expected = """
+    # week low middle high highest
+    1 50 85 90 95
+    2 44 30 24 24
+    3 44 30 24 24
+    5 44 30 12 20
+    """
+  with_tool(() => {
+    write_file("fit.txt", text)
+    expect run_command("aid --aid fit.txt") == CommandResult { stdout: "{expected}\n" }
+  })
+}
+
+test "a frame past a shorter film's end is told where that film ends" with scenarios {
+  message = "street: NUMBER: the frames are numbered from 0 to 1199 (see --help)\n"
+  with_tool(() => {
+    write_file("five.txt", five_weeks().to_text())
+    expect run_command("frame 1200 --aid five.txt")
+      == CommandResult { exit_code: 2, stderr: message }
+  })
+}
+
+test "saving over the fitting is reported before a wrong frame, and after a wrong week"
+    with scenarios {
+  (command, fault) = each(
+    ("frame 1200 -o d/0000.ppm", "would replace the fitting"),
+    ("film d --week 6", "--week"),
+    ("film d", "would replace the fitting"),
+  )
+  with_tool(() => {
+    for name in ["d/0000.ppm", "d/1200.ppm"] { write_file(name, my_fitting) }
+    result = run_command("{command} --aid d/0000.ppm")
+    expect result.exit_code == 2 and result.stderr.contains(fault)
+  })
+}
+
+test "film saves nothing if its fitting is kept under the first frame's name" with scenarios {
+  with_tool(() => {
+    write_file("d/0000.ppm", my_fitting)
+    before = all_files()
+    result = run_command("film d --aid d/0000.ppm --every 600 --width 16")
+    expect result.exit_code == 2 and result.stdout == "" and result.stderr.contains("0000.ppm")
+    expect all_files() == before
   })
 }
