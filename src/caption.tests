@@ -1,12 +1,28 @@
-import ./fitting { fitting_of, patient, quick }
-import ./hearing { Heard }
+import ./fitting { fitting_of, patient }
 import ./picture { Mark }
-import ./story { hearing_only }
 
-fn marks_at(story: Story, now: Time, medium: Medium = :film) -> List<Mark> {
+// The caption's marks, in the order that they're drawn.
+pub data Parts {
+  paper: Mark,
+  title: Mark,
+  line: Mark?,
+  aid_label: Mark,
+  bars: List<Mark>,
+  row: List<Mark>,
+}
+
+pub fn parts_at(story: Story, now: Time, medium: Medium = :film) -> Parts {
   var canvas = Picture {}
   draw(edit canvas, story, now, medium)
-  canvas.marks
+  edit marks = canvas.marks
+  paper = marks.remove(0)
+  title = marks.remove(0)
+
+  // The line is in ink, and the label that follows it isn't.
+  line = if marks[0].color == palette.ink { some(marks.remove(0)) } else { none }
+  aid_label = marks.remove(0)
+  row = marks.split_off(Pitch.all.size)
+  Parts { paper, title, line, aid_label, bars: marks, row }
 }
 
 test "the row shows a sound from the frame that she first hears it, and never before" {
@@ -18,9 +34,9 @@ test "the row shows a sound from the frame that she first hears it, and never be
   })
 
   for frame in 0..story.aid.last_week() * walk.ticks {
-    // After the paper, the words and the aid, each sound has a faint dot, or a badge and its shape.
-    marks = marks_at(story, Time.of_frame(frame))
-    var at = 8
+    // Each sound has a faint dot, or a badge and its shape.
+    marks = parts_at(story, Time.of_frame(frame)).row
+    var at = 0
     for i, sound in Sound.all {
       if frame < first_frames[i] {
         expect marks[at].color == palette.ink and marks[at].opacity < 0.5
@@ -53,143 +69,34 @@ test "each week has its own words, and the last line doesn't give the whistle aw
       "He has been whistling the whole time.",
     ][week - 1]
     for tick in [0, 120, 239] {
-      marks = marks_at(story, Time { week, tick })
-      expect marks[1].shape == lettering.write(title, point(2.0, top + 1.1), 1.0)
-      expect marks[2].shape == lettering.write(line, point(14.5, top + 1.1), 1.0)
-      expect marks[1].opacity == 1.0
+      parts = parts_at(story, Time { week, tick })
+      expect parts.title.shape == lettering.write(title, point(2.0, top + 1.1), 1.0)
+      expect parts.line?.shape == lettering.write(line, point(14.5, top + 1.1), 1.0)
+      expect parts.title.opacity == 1.0
       if week == 7 {
-        expect marks[2].opacity == if tick <= 120 { 0.0 } else { 1.0 }
+        expect parts.line?.opacity == if tick <= 120 { 0.0 } else { 1.0 }
       }
     }
   }
 }
 
-fn line_opacity(story: Story, frame: Int, medium: Medium = :film) -> F64 {
-  marks_at(story, Time.of_frame(frame), medium)[2].opacity
-}
-
-test "a line waits for its moment in the story, and then takes 18 frames to fade in" {
-  (last_blank, in_full) = each((291, 309), (806, 824), (961, 979), (1320, 1338), (1590, 1608))
-  story = Story.tell()
-  first_frame = last_blank - last_blank % walk.ticks
-  for frame in first_frame..first_frame + walk.ticks {
-    opacity = line_opacity(story, frame)
-    expect (opacity == 0.0) == (frame <= last_blank)
-    expect (opacity == 1.0) == (frame >= in_full)
-  }
-}
-
-fn frame_of(note: Heard) -> Int { (note.week - 1) * walk.ticks + note.arrival.tick }
-
-fn first_heard(story: Story, sound: Sound) -> Time? {
-  story.heard.first_where(note => note.sound() == sound).map(note => note.time())
-}
-
-// The line of a walk between the first and the last, and the moment that it comes true.
-fn news_of(story: Story, week: Week) -> (Line, Time)? {
-  moments = walk.frames(story.aid.last_week(), none, 1).map(frame => Time.of_frame(frame))
-  starts = story.lessons.map(note => frame_of(note))
-  last_door = if starts.size == 11 { moments.get(starts[10] + 30) } else { none }
-
-  // Her strain may fill during the seconds before a walk's first frame.
-  with_lead_in = List.filled_by(week * 300, i => Time { week: i / 300 + 1, tick: i % 300 - 60 })
-  for (line, moment) in [
-    (Line.too_much, with_lead_in.first_where(now => story.strain(now) == 1.0)),
-    (Line.own_door, last_door),
-    (Line.one_thing, story.lessons.first_where(note => note.week == week).map(note => note.time())),
-    (Line.sparrows, first_heard(story, :sparrows)),
-    (Line.cello, first_heard(story, :cello)),
-  ] {
-    if moment is some(then) and then.week == week { return (line, then) }
-  }
-
-  none
-}
-
-// Looks at every frame of each walk between the first and the last, in the film and on a page.
-pub fn expect_true_lines(story: Story) {
-  for week in 2..story.aid.last_week() {
-    happened = news_of(story, week)
-    line = Line.of(story, week)
-    expect line == (happened?.0 else :blank)
-    for tick in 0..walk.ticks {
-      expected = happened.map(((_, then)) => shapes.ease(F64(tick - then.tick) / 18.0)) else 0.0
-      frame = (week - 1) * walk.ticks + tick
-      expect line_opacity(story, frame) == expected
-      has_happened = happened is some((_, then)) and then.tick <= tick
-      expect line_opacity(story, frame, :page) == if has_happened { 1.0 } else { 0.0 }
-    }
-  }
-}
-
-// The real story, and others in which things happen later or never.
-fn retellings() -> List<Story> {
-  told = Story.tell()
-  [
-    hearing_only(told, _ => false),
-    hearing_only(told, note => note.arrival.tick >= 100),
-    hearing_only(told, note => note.arrival.tick >= 230),
-    hearing_only(told, note => note.sound() != :cello),
-    hearing_only(told, note => note.sound() != :scissors or note.week != 6),
-    hearing_only(told, note => note.week != 5),
-    told,
-  ]
-}
-
-test "whatever she hears, a line is blank until it's true, and then fades in and stays" {
-  set_time_limit(120s)
-  for story in retellings() { expect_true_lines(story) }
-}
-
-test "each walk of another fitting takes the first line that applies, or none" {
-  (aid, expected) = each(
-    (quick(), "buses too_much one_thing own_door blank whistle"),
-    (patient(), "buses blank cello sparrows blank too_much one_thing own_door blank whistle"),
-    (
-      fitting_of([
-        [1, 50, 85, 90, 95],
-        [2, 50, 61, 60, 95],
-        [3, 44, 30, 24, 24],
-        [6, 10, 10, 10, 10],
-      ]),
-      "buses sparrows too_much one_thing own_door whistle",
-    ),
-  )
-  story = Story.tell(aid)
-  expect List.filled_by(aid.last_week(), i => Line.of(story, i + 1).name).join(" ") == expected
-  expect_true_lines(story)
+// How strongly the caption draws its line, if it has one.
+pub fn line_opacity(story: Story, frame: Int, medium: Medium = :film) -> F64 {
+  parts_at(story, Time.of_frame(frame), medium).line?.opacity else 0.0
 }
 
 test "the weeks after the seventh have their names, and the last line moves to the last of them" {
   (week, title, line) = each(
-    (7, "Week seven", "One thing at a time."),
-    (8, "Week eight", "Every sound has its own door."),
-    (9, "Week nine", ""),
-    (10, "Week ten", "He has been whistling the whole time."),
+    (7, "Week seven", some("One thing at a time.")),
+    (8, "Week eight", some("Every sound has its own door.")),
+    (9, "Week nine", none),
+    (10, "Week ten", some("He has been whistling the whole time.")),
   )
   story = Story.tell(patient())
-  marks = marks_at(story, Time { week, tick: 239 })
-  expect marks[1].shape == lettering.write(title, point(2.0, top + 1.1), 1.0)
-  expect marks[2].shape == lettering.write(line, point(14.5, top + 1.1), 1.0)
+  parts = parts_at(story, Time { week, tick: 239 })
+  expect parts.title.shape == lettering.write(title, point(2.0, top + 1.1), 1.0)
+  expect parts.line?.shape == line.map(words => lettering.write(words, point(14.5, top + 1.1), 1.0))
   expect line_opacity(story, 2160 + 150) == 0.0 and line_opacity(story, 2160 + 168) == 1.0
-}
-
-test "the first line waits for a bus only if she has heard none by the first frame" {
-  (low, last_blank) = each((89, -18), (90, 11), (94, 30))
-  story = Story.tell(fitting_of([[1, low, 85, 90, 95], [2, 44, 30, 24, 24], [5, 44, 30, 12, 20]]))
-  for frame in 0..walk.ticks {
-    opacity = line_opacity(story, frame)
-    expect opacity == shapes.ease(F64(frame - last_blank) / 18.0)
-    if opacity > 0.0 { expect story.has_met(:buses, Time.of_frame(frame)) }
-    expect line_opacity(story, frame, :page) == if frame >= last_blank { 1.0 } else { 0.0 }
-  }
-}
-
-test "the lines of the first and third weeks show from the first frame, and are true by then" {
-  story = Story.tell()
-  expect walk.frames(7, each(1, 3), 1).all(frame => line_opacity(story, frame) == 1.0)
-  expect Sound.all.filter(sound => story.has_met(sound, Time { week: 1, tick: 0 })) == [:buses]
-  expect story.has_met(:sparrows, Time { week: 3, tick: 0 })
 }
 
 test "a page has each line in full from the frame that it's true, and the rest as the film does" {
@@ -198,9 +105,10 @@ test "a page has each line in full from the frame that it's true, and the rest a
   story = Story.tell()
   for tick in 0..walk.ticks {
     now = Time { week, tick }
-    var expected = marks_at(story, now)
-    expected[2].opacity = if tick >= first_tick { 1.0 } else { 0.0 }
-    is_same = marks_at(story, now, :page) == expected
+    in_film = parts_at(story, now)
+    line = in_film.line else panic("each of these walks has a line")
+    opacity = if tick >= first_tick { 1.0 } else { 0.0 }
+    is_same = parts_at(story, now, :page) == Parts { ..in_film, line: Mark { ..line, opacity } }
     expect is_same
   }
 }
@@ -221,9 +129,11 @@ fn bar_heights(aid: Fitting, now: Time) -> List<F64> {
 
 test "the aid's word and bars stand apart in the margin, between the longest line and the row" {
   aid = fitting_of([[1, 50, 85, 90, 95], [2, 44, 30, 24, 24], [5, 10, 10, 10, 10]])
-  marks = marks_at(Story.tell(aid), Time { week: 5, tick: 239 })
-  expect marks[3].shape == lettering.write("AID", point(54.8, top + 1.1), 1.0)
-  for i in 3..=8 {
+  parts = parts_at(Story.tell(aid), Time { week: 5, tick: 239 })
+  expect parts.aid_label.shape == lettering.write("AID", point(54.8, top + 1.1), 1.0)
+  longest_line = parts.line else panic("the last walk has a line")
+  marks = [longest_line, parts.aid_label] + parts.bars + [parts.row[0]]
+  for i in 1..marks.size {
     here = bounds_of(marks[i])
     expect here.left > bounds_of(marks[i - 1]).right + 0.25 and marks[i].opacity == 1.0
     expect top + 0.1 < here.top and here.bottom < 53.9
@@ -266,8 +176,10 @@ test "the bars grow over the first 18 frames after an adjustment, and otherwise 
   }
 }
 
-// The first tick of a walk before the last at which its line is true. It's none if it has no line.
-pub fn line_comes_true(story: Story, week: Week) -> Int? {
-  moment = if week == 1 { first_heard(story, :buses) } else { news_of(story, week)?.1 }
-  moment.map(then => max(then.tick, 0))
+test "each week's words fit before the aid" {
+  (title, line) = ("Week {each(week_names)}", each(Line.all).words)
+  expect lettering.write(title, point(2.0, 0.0), 1.0).outlines
+    .all(part => part.all(p => p.x < 13.5))
+  expect lettering.write(line, point(14.5, 0.0), 1.0).outlines
+    .all(part => part.all(p => p.x < 53.0))
 }

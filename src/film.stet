@@ -6,6 +6,7 @@ import ./camera { View }
 import ./caption { Medium }
 import ./doorways
 import ./houses
+import ./lines { Line }
 import ./palette
 import ./people
 import ./picture { Picture }
@@ -138,21 +139,23 @@ pub fn frame(story: Story, now: Time, width: Width, medium: Medium = :film) -> I
 }
 
 // The moment of a walk that best shows what its line is about.
-table best_tick(line: caption.Line) -> Tick {
-  :buses              => 40
-  :cello              => 160
-  :sparrows or :blank => 120
-  :too_much           => 150
-  :one_thing          => 138
-  :own_door           => 170
-  :whistle            => 105
+table best_tick(line: Line) -> Tick {
+  :buses     => 40
+  :cello     => 160
+  :sparrows  => 120
+  :too_much  => 150
+  :one_thing => 138
+  :own_door  => 170
+  :whistle   => 105
 }
+
+// A walk with no line is shown halfway through.
+const halfway = walk.ticks / 2
 
 // A walk's best moment, or the one at which its line comes true if that's later.
 fn telling_tick(story: Story, week: Week) -> Tick {
-  line = caption.Line.of(story, week)
-  best = best_tick(line)
-  line.first_true_tick(story, week, best) else best
+  line = Line.of(story, week) else return halfway
+  line.first_true_tick(story, week, best_tick(line))
 }
 
 // A moment from each walk, and the last frame. The moment is `at`, or else each walk's own.

@@ -1,5 +1,5 @@
-import ./caption { line_comes_true }
 import ./fitting { Fitting, harsh, patient }
+import ./lines { line_comes_true }
 import ./motifs
 import ./picture { Mark }
 import ./story { hearing_only }
@@ -369,7 +369,7 @@ pub fn expect_telling_sheet(story: Story) {
   last = story.aid.last_week()
   pictures = List.filled_by(last - 1, i => {
     week = i + 1
-    best = best_tick(caption.Line.of(story, week))
+    best = Line.of(story, week).map(line => best_tick(line)) else 120
     frame(story, Time { week, tick: max(best, line_comes_true(story, week) else best) }, 96, :page)
   }) + [105, 239].map(tick => frame(story, Time { week: last, tick }, 96))
 
