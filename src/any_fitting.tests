@@ -1,8 +1,9 @@
 // These tests draw fittings at random, and check what has to hold whichever one is given.
 import random
-import ./film { expect_telling_sheet, pictures_of }
+import ./film { pictures_of }
 import ./fitting { fitting_of }
 import ./lines { expect_true_lines }
+import ./sheet { expect_telling_sheet }
 import ./sounds { Arrival, Sound, Soundscape }
 import ./story { Story }
 import ./walk { Time }

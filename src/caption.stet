@@ -2,7 +2,7 @@
 // the sounds that she has met so far.
 import ./fitting { Fitting, Level }
 import ./lettering
-import ./lines { Line }
+import ./lines { Inked }
 import ./motifs
 import ./palette
 import ./picture { Picture }
@@ -17,9 +17,6 @@ const width = F64(street.columns)
 const label_color: picture.Color = 0xc4566a
 
 const week_names = ["one", "two", "three", "four", "five", "six", "seven", "eight", "nine", "ten"]
-
-// Whether a frame is to be watched in the film, or read on a page.
-pub type Medium = film | page
 
 // The bars grow to a new setting over this many ticks.
 const growing_ticks = 18.0
@@ -39,20 +36,13 @@ fn draw_aid(edit canvas: Picture, aid: Fitting, now: Time) {
   }
 }
 
-pub fn draw(edit canvas: Picture, story: Story, now: Time, medium: Medium = :film) {
+pub fn draw(edit canvas: Picture, story: Story, now: Time, line: Inked?) {
   canvas.fill(shapes.box(0.0, top, width, F64(street.rows) - top), palette.paper)
   title = "Week {week_names[now.week - 1]}"
   canvas.fill(lettering.write(title, point(2.0, top + 1.1), 1.0), label_color)
-  if Line.of(story, now.week) is some(line) {
-    canvas.fill(
-      lettering.write(line.words, point(14.5, top + 1.1), 1.0),
-      palette.ink,
-      if medium == :page {
-        line.opacity_on_sheet(story, now)
-      } else {
-        line.opacity_in_film(story, now)
-      },
-    )
+  if line is some(inked) {
+    words = lettering.write(inked.line.words, point(14.5, top + 1.1), 1.0)
+    canvas.fill(words, palette.ink, inked.opacity)
   }
 
   draw_aid(edit canvas, story.aid, now)

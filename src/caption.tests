@@ -1,8 +1,9 @@
 import ./fitting { fitting_of, patient }
+import ./lines { Line }
 import ./picture { Mark }
 
 // The caption's marks, in the order that they're drawn.
-pub data Parts {
+data Parts {
   paper: Mark,
   title: Mark,
   line: Mark?,
@@ -11,18 +12,29 @@ pub data Parts {
   row: List<Mark>,
 }
 
-pub fn parts_at(story: Story, now: Time, medium: Medium = :film) -> Parts {
+fn parts_with(story: Story, now: Time, inked: Inked?) -> Parts {
   var canvas = Picture {}
-  draw(edit canvas, story, now, medium)
+  draw(edit canvas, story, now, inked)
   edit marks = canvas.marks
   paper = marks.remove(0)
   title = marks.remove(0)
-
-  // The line is in ink, and the label that follows it isn't.
-  line = if marks[0].color == palette.ink { some(marks.remove(0)) } else { none }
+  line = if inked is not none { some(marks.remove(0)) } else { none }
   aid_label = marks.remove(0)
   row = marks.split_off(Pitch.all.size)
   Parts { paper, title, line, aid_label, bars: marks, row }
+}
+
+fn parts_at(story: Story, now: Time) -> Parts { parts_with(story, now, lines.in_film(story, now)) }
+
+// How strongly a frame's line is drawn in the film.
+pub fn line_opacity(story: Story, frame: Int) -> F64 {
+  parts_at(story, Time.of_frame(frame)).line?.opacity else 0.0
+}
+
+// How strongly it's drawn on a sheet.
+pub fn printed_opacity(story: Story, frame: Int) -> F64 {
+  now = Time.of_frame(frame)
+  parts_with(story, now, lines.on_sheet(story, now)).line?.opacity else 0.0
 }
 
 test "the row shows a sound from the frame that she first hears it, and never before" {
@@ -80,11 +92,6 @@ test "each week has its own words, and the last line doesn't give the whistle aw
   }
 }
 
-// How strongly the caption draws its line, if it has one.
-pub fn line_opacity(story: Story, frame: Int, medium: Medium = :film) -> F64 {
-  parts_at(story, Time.of_frame(frame), medium).line?.opacity else 0.0
-}
-
 test "the weeks after the seventh have their names, and the last line moves to the last of them" {
   (week, title, line) = each(
     (7, "Week seven", some("One thing at a time.")),
@@ -99,7 +106,7 @@ test "the weeks after the seventh have their names, and the last line moves to t
   expect line_opacity(story, 2160 + 150) == 0.0 and line_opacity(story, 2160 + 168) == 1.0
 }
 
-test "a page has each line in full from the frame that it's true, and the rest as the film does" {
+test "a sheet has each line in full from the frame that it's true, and the rest as the film does" {
   set_time_limit(120s)
   (week, first_tick) = each((1, 0), (2, 51), (3, 0), (4, 86), (5, 1), (6, 120), (7, 0))
   story = Story.tell()
@@ -108,7 +115,8 @@ test "a page has each line in full from the frame that it's true, and the rest a
     in_film = parts_at(story, now)
     line = in_film.line else panic("each of these walks has a line")
     opacity = if tick >= first_tick { 1.0 } else { 0.0 }
-    is_same = parts_at(story, now, :page) == Parts { ..in_film, line: Mark { ..line, opacity } }
+    on_sheet = parts_with(story, now, lines.on_sheet(story, now))
+    is_same = on_sheet == Parts { ..in_film, line: Mark { ..line, opacity } }
     expect is_same
   }
 }

@@ -1,12 +1,11 @@
 // Puts a frame together.
-import parallel
 import ./blooms
 import ./buses
 import ./camera { View }
-import ./caption { Medium }
+import ./caption
 import ./doorways
 import ./houses
-import ./lines { Line }
+import ./lines
 import ./palette
 import ./people
 import ./picture { Picture }
@@ -17,7 +16,7 @@ import ./sounds { Sound }
 import ./story { Story }
 import ./street { House }
 import ./surprises { Surprise }
-import ./walk { Bus, Tick, Time, Week }
+import ./walk { Bus, Time }
 
 pub type Width = Int where 16 <= it <= 7680, "a width is from 16 to 7680 pixels"
 
@@ -122,62 +121,27 @@ fn darkness(story: Story, now: Time) -> F64 {
   shapes.ease(max(fading_in, fading_out))
 }
 
-fn compose(story: Story, now: Time, medium: Medium = :film) -> Picture {
+// All of a frame but its caption: the scene through the camera, in the light of that moment.
+pub fn shot(story: Story, now: Time) -> Picture {
   view = View.at(now, story.strain(now), story.is_last_walk(now))
   var canvas = Picture {}
   canvas.overlay(scene(story, now), place => view.project(place))
   everything = shapes.box(0.0, 0.0, F64(street.columns), F64(street.rows))
   dark = darkness(story, now)
   if dark > 0.0 { canvas.fill(everything, palette.ink, dark) }
-  caption.draw(edit canvas, story, now, medium)
   canvas
 }
 
-pub fn frame(story: Story, now: Time, width: Width, medium: Medium = :film) -> Image {
+fn compose(story: Story, now: Time) -> Picture {
+  var canvas = shot(story, now)
+  caption.draw(edit canvas, story, now, lines.in_film(story, now))
+  canvas
+}
+
+// Turns a picture of the whole street into pixels.
+pub fn paint(canvas: Picture, width: Width) -> Image {
   height = width * street.rows / street.columns
-  raster.paint(compose(story, now, medium), width, height, F64(width) / F64(street.columns))
+  raster.paint(canvas, width, height, F64(width) / F64(street.columns))
 }
 
-// The moment of a walk that best shows what its line is about.
-table best_tick(line: Line) -> Tick {
-  :buses     => 40
-  :cello     => 160
-  :sparrows  => 120
-  :too_much  => 150
-  :one_thing => 138
-  :own_door  => 170
-  :whistle   => 105
-}
-
-// A walk with no line is shown halfway through.
-const halfway = walk.ticks / 2
-
-// A walk's best moment, or the one at which its line comes true if that's later.
-fn telling_tick(story: Story, week: Week) -> Tick {
-  line = Line.of(story, week) else return halfway
-  line.first_true_tick(story, week, best_tick(line))
-}
-
-// A moment from each walk, and the last frame. The moment is `at`, or else each walk's own.
-fn highlights(story: Story, at: Tick? = none) -> List<Time> {
-  spec weeks = story.aid.last_week()
-  claim result.size == weeks + 1 and result[weeks] == Time { week: weeks, tick: 239 }
-  claim if at is some(tick) {
-    every i in 0..weeks { result[i] == Time { week: i + 1, tick } }
-  }
-
-  last = story.aid.last_week()
-  List.filled_by(last, i => Time { week: i + 1, tick: at else telling_tick(story, i + 1) })
-    + [Time { week: last, tick: walk.ticks - 1 }]
-}
-
-// The whole story on one page, two frames to a row.
-pub fn sheet(story: Story, width: Width, at: Tick? = none) -> Image {
-  panels = parallel.map(highlights(story, at), now => {
-    // The last walk's own moment comes before the film shows its line, and keeps that surprise.
-    medium: Medium = if at is none and story.is_last_walk(now) { :film } else { :page }
-    frame(story, now, width, medium)
-  })
-
-  raster.tile(panels, 2, width / 48, palette.paper)
-}
+pub fn frame(story: Story, now: Time, width: Width) -> Image { paint(compose(story, now), width) }

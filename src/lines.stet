@@ -1,7 +1,8 @@
 // The line of words beside the week's name: which one a walk has, and when it shows.
 //
 // No line shows before it's true. From then on it fades in during the film, and is in full ink on a
-// sheet. The last walk's is true all along, so it's held back to keep the surprise.
+// sheet. The last walk's is true all along, so the film holds it back to keep the surprise, as the
+// plain sheet does by leaving it off that walk's first picture.
 import ./shapes
 import ./sounds { Sound }
 import ./story { Story }
@@ -57,13 +58,26 @@ pub fn Line.first_true_tick(self, story: Story, week: Week, earliest: Tick) -> T
   panic("a walk's line is true by the end of that walk")
 }
 
+// A line as it's drawn at one moment.
+pub data Inked { line: Line, opacity: F64 }
+
+pub fn in_film(story: Story, now: Time) -> Inked? {
+  line = try Line.of(story, now.week)
+  Inked { line, opacity: line.opacity_in_film(story, now) }
+}
+
+pub fn on_sheet(story: Story, now: Time) -> Inked? {
+  line = try Line.of(story, now.week)
+  Inked { line, opacity: line.opacity_on_sheet(story, now) }
+}
+
 // In the film, the last line waits until the viewer has had time to wonder about the yellow dots.
 const last_line_tick = 150
 
 const fade_in_ticks = 18
 
 // A line fades in by how long it has been true, or the last one by how long ago its wait ended.
-pub fn Line.opacity_in_film(self, story: Story, now: Time) -> F64 {
+fn Line.opacity_in_film(self, story: Story, now: Time) -> F64 {
   elapsed = if self == :whistle { now.tick - last_line_tick } else { @ticks_true(story, now) }
   shapes.ease(F64(elapsed) / F64(fade_in_ticks))
 }
@@ -79,7 +93,7 @@ fn Line.ticks_true(self, story: Story, now: Time) -> Int {
 }
 
 // On a sheet, a half-faded line would look like a misprint. It still has to be true.
-pub fn Line.opacity_on_sheet(self, story: Story, now: Time) -> F64 {
+fn Line.opacity_on_sheet(self, story: Story, now: Time) -> F64 {
   claim result == 0.0 or result == 1.0
   claim if self == :whistle { result == 1.0 }
 

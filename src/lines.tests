@@ -1,4 +1,4 @@
-import ./caption { line_opacity }
+import ./caption { line_opacity, printed_opacity }
 import ./fitting { fitting_of, patient, quick }
 import ./hearing { Heard }
 import ./story { hearing_only }
@@ -36,7 +36,7 @@ pub fn line_comes_true(story: Story, week: Week) -> Int? {
   moment.map(then => max(then.tick, 0))
 }
 
-// Looks at every frame of each walk between the first and the last, in the film and on a page.
+// Looks at every frame of each walk between the first and the last, in the film and on a sheet.
 pub fn expect_true_lines(story: Story) {
   for week in 2..story.aid.last_week() {
     happened = news_of(story, week)
@@ -47,7 +47,7 @@ pub fn expect_true_lines(story: Story) {
       frame = (week - 1) * walk.ticks + tick
       expect line_opacity(story, frame) == expected
       has_happened = happened is some((_, then)) and then.tick <= tick
-      expect line_opacity(story, frame, :page) == if has_happened { 1.0 } else { 0.0 }
+      expect printed_opacity(story, frame) == if has_happened { 1.0 } else { 0.0 }
     }
   }
 }
@@ -111,7 +111,7 @@ test "the first line waits for a bus only if she has heard none by the first fra
     opacity = line_opacity(story, frame)
     expect opacity == shapes.ease(F64(frame - last_blank) / 18.0)
     if opacity > 0.0 { expect story.has_met(:buses, Time.of_frame(frame)) }
-    expect line_opacity(story, frame, :page) == if frame >= last_blank { 1.0 } else { 0.0 }
+    expect printed_opacity(story, frame) == if frame >= last_blank { 1.0 } else { 0.0 }
   }
 }
 

@@ -4,6 +4,7 @@ import parallel
 import system
 import ./film { Width }
 import ./fitting { Fitting, Refusal }
+import ./sheet
 import ./soundtrack
 import ./story { Story }
 import ./walk { Time }
@@ -71,7 +72,7 @@ Track is cli.Cli { out as "-o --out FILE" }
 fn Command.out(self) -> cli.File? {
   match self {
     :frame(still) => still.out
-    :sheet(sheet) => sheet.out
+    :sheet(page) => page.out
     :sound(track) => track.out
     :film(_) | :diary | :aid | :chart => none
   }
@@ -157,7 +158,7 @@ fn run(options: Options) {
   match options.command {
     :film(reel) => save_film(story, reel, options.aid)
     :frame(still) => save_still(story, still)
-    :sheet(sheet) => save(sheet.out, film.sheet(story, sheet.width, sheet.at?.tick).to_ppm())
+    :sheet(page) => save(page.out, sheet.paint(story, page.width, page.at?.tick).to_ppm())
     :sound(track) => save(track.out, soundtrack.to_wav(story))
     :diary => io.write_stdout(story.diary())
     :aid => io.write_stdout(story.aid.to_text())

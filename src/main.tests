@@ -509,7 +509,7 @@ test "film leaves no frame after its ending, or else names the first and changes
 
 test "the plain sheet has a late turning point, and its first two lines in full" with scenarios {
   story = Story.tell(faint())
-  pictures = [40, 461].map(number => film.frame(story, Time.of_frame(number), 480, :page))
+  pictures = [40, 461].map(number => sheet.with_line_in_full(story, Time.of_frame(number), 480))
   top_row = raster.tile(pictures, 2, 10, palette.paper).pixels
   with_tool(() => {
     write_file("faint.txt", faint().to_text())
