@@ -4,6 +4,7 @@ import parallel
 import system
 import ./film { Width }
 import ./fitting { Fitting, Refusal }
+import ./output { Output }
 import ./sheet
 import ./soundtrack
 import ./story { Story }
@@ -68,29 +69,8 @@ Still is cli.Cli { number as "NUMBER", out as "-o --out FILE" }
 Sheet is cli.Cli { at as "--at N", out as "-o --out FILE" }
 Track is cli.Cli { out as "-o --out FILE" }
 
-// The file that -o names.
-fn Command.out(self) -> cli.File? {
-  match self {
-    :frame(still) => still.out
-    :sheet(page) => page.out
-    :sound(track) => track.out
-    :film(_) | :diary | :aid | :chart => none
-  }
-}
-
 // This many frames are painted side by side, and saved before any more are begun.
 const batch_size = 8
-
-// Refuses a place to save if it's the fitting's file, by any name. A terminal or a pipe has nothing
-// to lose, so it may be both read and written.
-fn check_not_fitting(target: Path, aid: cli.File?) {
-  given = aid else return
-  if io.stat(given.path())?.kind == :file and io.is_same_file(target, given.path()) {
-    fail cli.invalid("street", "saving {target} would replace the fitting")
-  }
-}
-
-fn save(out: cli.File?, contents: [u8]) { io.save_or_print(out?.path(), add => add(contents)) }
 
 fn frame_file(folder: Path, number: Int) -> Path { "{folder}/{number.zero_pad(4)}.ppm" }
 
@@ -108,7 +88,7 @@ fn check_no_later_frames(folder: Path, last: walk.Frame) {
   fail cli.invalid("street", "{frame_file(folder, lowest)} is past this film's last frame, {last}")
 }
 
-fn save_film(story: Story, reel: Reel, aid: cli.File?) {
+fn save_film(story: Story, reel: Reel, fitting_file: Path?) {
   weeks = story.aid.last_week()
   week: walk.Week? = match reel.week {
     none => none
@@ -118,48 +98,48 @@ fn save_film(story: Story, reel: Reel, aid: cli.File?) {
 
   numbers = walk.frames(weeks, week, reel.step)
   folder = reel.folder.path()
+  outputs =
+    numbers.map(number => Output(folder.map(path => frame_file(path, number)), fitting_file))
   if folder is some(path) {
-    for number in numbers { check_not_fitting(frame_file(path, number), aid) }
     check_no_later_frames(path, weeks * walk.ticks - 1)
     io.make_folders(path)
   }
 
   width = reel.width
-  for batch in numbers.chunks(batch_size) {
+  for first in 0..numbers.size by batch_size {
+    batch = numbers[first..].first_items(batch_size)
     images = parallel.map(batch, number => film.frame(story, Time.of_frame(number), width).to_ppm())
-    for i, image in images {
-      match folder {
-        some(path) => io.save(frame_file(path, batch[i]), image, durable: false)
-        none => io.write_stdout(image)
-      }
-    }
+    for i, image in images { outputs[first + i].save_frame(image) }
   }
 }
 
-fn save_still(story: Story, still: Still) {
+fn save_still(story: Story, still: Still, out: Output) {
   last = story.aid.last_week() * walk.ticks - 1
   if not (0 <= still.number <= last) {
     fail cli.invalid("street", "NUMBER: the frames are numbered from 0 to {last}")
   }
 
-  save(still.out, film.frame(story, Time.of_frame(still.number), still.width).to_ppm())
+  out.save(film.frame(story, Time.of_frame(still.number), still.width).to_ppm())
 }
 
-fn read_fitting(file: cli.File?) -> Fitting {
+fn read_fitting(file: Path?) -> Fitting {
   given = file else return Fitting.usual()
 
   // A comment needn't be UTF-8.
-  Fitting.parse(io.read(given.path()).utf8_lossy())
+  Fitting.parse(io.read(given).utf8_lossy())
 }
 
 fn run(options: Options) {
-  story = Story.tell(read_fitting(options.aid))
-  if options.command.out() is some(out) { check_not_fitting(out.path(), options.aid) }
+  fitting_file = options.aid?.path()
+  story = Story.tell(read_fitting(fitting_file))
   match options.command {
-    :film(reel) => save_film(story, reel, options.aid)
-    :frame(still) => save_still(story, still)
-    :sheet(page) => save(page.out, sheet.paint(story, page.width, page.at?.tick).to_ppm())
-    :sound(track) => save(track.out, soundtrack.to_wav(story))
+    :film(reel) => save_film(story, reel, fitting_file)
+    :frame(still) => save_still(story, still, Output(still.out?.path(), fitting_file))
+    :sheet(page) => {
+      out = Output(page.out?.path(), fitting_file)
+      out.save(sheet.paint(story, page.width, page.at?.tick).to_ppm())
+    }
+    :sound(track) => Output(track.out?.path(), fitting_file).save(soundtrack.to_wav(story))
     :diary => io.write_stdout(story.diary())
     :aid => io.write_stdout(story.aid.to_text())
     :chart => io.write_stdout(story.chart())
