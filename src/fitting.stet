@@ -1,6 +1,6 @@
 // How her hearing aid is set in each week.
 import ./sounds { Pitch }
-import ./walk { Week }
+import ./walk { Frame, Week }
 
 const lowest_level = 10
 const highest_level = 120
@@ -61,6 +61,8 @@ pub fn Fitting.usual() -> Fitting {
 
 // The last adjustment is for the last walk.
 pub fn Fitting.last_week(self) -> Week { @adjustments[@adjustments.size - 1].week }
+
+pub fn Fitting.last_frame(self) -> Frame { @last_week() * walk.ticks - 1 }
 
 pub fn Fitting.setting(self, week: Week) -> Setting {
   // An adjustment holds from its own week until the next one's.

@@ -1,14 +1,15 @@
+// The command line: what can be asked for, which module answers it, and the exit codes.
 import cli
 import io
-import parallel
 import system
 import ./film { Width }
 import ./fitting { Fitting, Refusal }
+import ./footage
 import ./output { Output }
 import ./sheet
 import ./soundtrack
 import ./story { Story }
-import ./walk { Time }
+import ./walk { Frame, Time, Week }
 
 // The Street Comes Back: a walk to the bakery, painted by the sounds that reach her.
 data Options {
@@ -69,57 +70,25 @@ Still is cli.Cli { number as "NUMBER", out as "-o --out FILE" }
 Sheet is cli.Cli { at as "--at N", out as "-o --out FILE" }
 Track is cli.Cli { out as "-o --out FILE" }
 
-// This many frames are painted side by side, and saved before any more are begun.
-const batch_size = 8
-
-fn frame_file(folder: Path, number: Int) -> Path { "{folder}/{number.zero_pad(4)}.ppm" }
-
-// The number in a frame's name, which is exactly four digits and .ppm.
-fn frame_number(name: Str) -> Int? {
-  digits = try name.strip_suffix(".ppm")
-  if digits.size == 4 { digits.parse_digits(10) } else { none }
-}
-
-// Refuses a folder that has frames of a longer film, which would play after this one's ending.
-fn check_no_later_frames(folder: Path, last: walk.Frame) {
-  if io.stat(folder)?.kind != :folder { return }
-  numbers = io.list_names(folder).filter_map(name => frame_number(name))
-  lowest = numbers.filter(number => number > last).min() else return
-  fail cli.invalid("street", "{frame_file(folder, lowest)} is past this film's last frame, {last}")
-}
-
-fn save_film(story: Story, reel: Reel, fitting_file: Path?) {
-  weeks = story.aid.last_week()
-  week: walk.Week? = match reel.week {
+// The frames that --week and --every choose.
+fn Reel.frames(self, aid: Fitting) -> List<Frame> {
+  weeks = aid.last_week()
+  week: Week? = match @week {
     none => none
     some(chosen) if 1 <= chosen <= weeks => chosen
     else => fail cli.invalid("street", "--week: the weeks are numbered from 1 to {weeks}")
   }
 
-  numbers = walk.frames(weeks, week, reel.step)
-  folder = reel.folder.path()
-  outputs =
-    numbers.map(number => Output(folder.map(path => frame_file(path, number)), fitting_file))
-  if folder is some(path) {
-    check_no_later_frames(path, weeks * walk.ticks - 1)
-    io.make_folders(path)
-  }
-
-  width = reel.width
-  for first in 0..numbers.size by batch_size {
-    batch = numbers[first..].first_items(batch_size)
-    images = parallel.map(batch, number => film.frame(story, Time.of_frame(number), width).to_ppm())
-    for i, image in images { outputs[first + i].save_frame(image) }
-  }
+  walk.frames(weeks, week, @step)
 }
 
-fn save_still(story: Story, still: Still, out: Output) {
-  last = story.aid.last_week() * walk.ticks - 1
-  if not (0 <= still.number <= last) {
+fn Still.moment(self, aid: Fitting) -> Time {
+  last = aid.last_frame()
+  if not (0 <= @number <= last) {
     fail cli.invalid("street", "NUMBER: the frames are numbered from 0 to {last}")
   }
 
-  out.save(film.frame(story, Time.of_frame(still.number), still.width).to_ppm())
+  Time.of_frame(@number)
 }
 
 fn read_fitting(file: Path?) -> Fitting {
@@ -133,13 +102,27 @@ fn run(options: Options) {
   fitting_file = options.aid?.path()
   story = Story.tell(read_fitting(fitting_file))
   match options.command {
-    :film(reel) => save_film(story, reel, fitting_file)
-    :frame(still) => save_still(story, still, Output(still.out?.path(), fitting_file))
+    :film(reel) => {
+      numbers = reel.frames(story.aid)
+      plan = match reel.folder.path() {
+        some(folder) => footage.plan_folder(folder, numbers, story.aid.last_frame(), fitting_file)
+        none => footage.plan_printing(numbers)
+      }
+
+      footage.paint_and_save(story, plan, reel.width)
+    }
+    :frame(still) => {
+      out = Output(still.out?.path(), fitting_file)
+      out.save(film.frame(story, still.moment(story.aid), still.width).to_ppm())
+    }
     :sheet(page) => {
       out = Output(page.out?.path(), fitting_file)
       out.save(sheet.paint(story, page.width, page.at?.tick).to_ppm())
     }
-    :sound(track) => Output(track.out?.path(), fitting_file).save(soundtrack.to_wav(story))
+    :sound(track) => {
+      out = Output(track.out?.path(), fitting_file)
+      out.save(soundtrack.to_wav(story))
+    }
     :diary => io.write_stdout(story.diary())
     :aid => io.write_stdout(story.aid.to_text())
     :chart => io.write_stdout(story.chart())

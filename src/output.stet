@@ -18,6 +18,8 @@ pub fn Output.new(path: Path?, fitting_file: Path?) -> Output {
   Output { path }
 }
 
+pub fn Output.printed() -> Output { Output { path: none } }
+
 pub fn Output.save(self, contents: [u8]) { io.save_or_print(@path, add => add(contents)) }
 
 // A film has many frames, and each can be painted again, so this doesn't wait for the disk.
