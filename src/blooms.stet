@@ -9,7 +9,7 @@ import ./picture { Picture }
 import ./shapes { Point, disc, point }
 import ./sounds { Sound }
 import ./spread { Spread }
-import ./story { Story }
+import ./story { Story, wildness_of }
 import ./street { Cell }
 import ./walk { Time }
 
@@ -32,8 +32,8 @@ table habit(sound: Sound) -> Habit {
   :whistle      => Habit { size: 0.11, pieces: 1, reach: 0.0, life: 60.0, mouth: people.his_lips }
 }
 
-// One note at one moment. `spent` goes from 0 to 1 over its life. `wildness` is her strain, and
-// `tameness` is how well she has learned this sound.
+// One note at one moment. `spent` goes from 0 to 1 over its life. `tameness` is how well she has
+// learned this sound, and `wildness` is her strain on the share of it that she hasn't.
 data Bloom { heard: Heard, age: F64, spent: F64, wildness: F64, tameness: F64 }
 
 fn blooms_at(story: Story, now: Time) -> List<Bloom> {
@@ -51,7 +51,7 @@ fn blooms_at(story: Story, now: Time) -> List<Bloom> {
   strain = story.strain(now)
   story.heard_so_far(now).filter_map(heard => {
     tameness = story.settled(heard.sound(), now)
-    wildness = strain * (1.0 - tameness)
+    wildness = wildness_of(strain, tameness)
     age = F64(now.tick - heard.arrival.tick + 1)
     spent = age / (habit(heard.sound()).life * (1.0 + wildness * 0.7))
     if spent < 1.0 { Bloom { heard, age, spent, wildness, tameness } } else { none }

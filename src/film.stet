@@ -20,8 +20,6 @@ import ./walk { Bus, Time }
 
 pub type Width = Int where 16 <= it <= 7680, "a width is from 16 to 7680 pixels"
 
-pub const fade_ticks = 7.0
-
 // Something that stands on the ground. The larger `foot` is, the nearer it stands.
 data Prop { foot: F64, drawing: Picture }
 
@@ -111,9 +109,9 @@ fn scene(story: Story, now: Time) -> Picture {
 
 // How dark the frame is. The light dips between one walk and the next.
 fn darkness(story: Story, now: Time) -> F64 {
-  fading_in = if now.week > 1 { 1.0 - F64(now.tick + 1) / fade_ticks } else { 0.0 }
+  fading_in = if now.week > 1 { 1.0 - F64(now.tick + 1) / walk.dip_ticks } else { 0.0 }
   fading_out = if not story.is_last_walk(now) {
-    1.0 - F64(walk.ticks - now.tick) / fade_ticks
+    1.0 - F64(walk.ticks - now.tick) / walk.dip_ticks
   } else {
     0.0
   }

@@ -2,10 +2,9 @@
 import math { pi, tau }
 import parallel
 import random
-import ./film
 import ./hearing { Heard }
 import ./sounds { Sound }
-import ./story { Story }
+import ./story { Story, wildness_of }
 import ./walk { Time, Week }
 
 const samples_per_tick = 2000
@@ -58,7 +57,7 @@ fn play(edit samples: List<F64>, story: Story, heard: Heard) {
   // A note from before the walk finds her as she is at its first frame, and not in the walk before.
   now = Time { week: heard.week, tick: max(heard.arrival.tick, 0) }
   tameness = story.settled(sound, now)
-  wildness = story.strain(now) * (1.0 - tameness)
+  wildness = wildness_of(story.strain(now), tameness)
   volume = tone.volume * heard.clarity() * (1.0 + wildness * 1.5) * (1.0 - tameness * 0.65)
   hertz = tone.hertz * (F64(semitones(heard.arrival.note)) / 12.0).exp2()
   start = heard.arrival.tick * samples_per_tick
@@ -97,7 +96,7 @@ fn record(story: Story, week: Week) -> List<F64> {
 
   for i in 0..samples.size {
     ticks_from_edge = F64(min(i, samples.size - 1 - i)) / F64(samples_per_tick)
-    samples[i] *= min(ticks_from_edge / film.fade_ticks, 1.0)
+    samples[i] *= min(ticks_from_edge / walk.dip_ticks, 1.0)
   }
 
   samples

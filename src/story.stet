@@ -264,6 +264,10 @@ pub fn Story.strain(self, now: Time) -> F64 {
   ((unfamiliar - F64(comfortable)) / F64(overwhelming - comfortable)).clamp(0.0, 1.0)
 }
 
+// How much her strain swells a sound, to the eye and the ear alike. It acts only on the share that
+// she hasn't yet learned, so it leaves a settled sound alone.
+pub fn wildness_of(strain: F64, settled: F64) -> F64 { strain * (1.0 - settled) }
+
 // The week in whose walk a sound is first seen to have settled. A lesson may run on into the next.
 fn Story.week_learned(self, sound: Sound) -> Week? {
   for week in 1..=@aid.last_week() {

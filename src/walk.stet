@@ -12,6 +12,9 @@ pub const max_weeks = 10
 // The street has been awake for this many ticks when a walk begins.
 pub const lead_in = 60
 
+// Between one walk and the next, the light and the sound dip for this many ticks on each side.
+pub const dip_ticks = 7.0
+
 pub type Week = Int where 1 <= it <= max_weeks
 pub type Tick = Int where 0 <= it < ticks
 pub type Frame = Int where 0 <= it < max_weeks * ticks
