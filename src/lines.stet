@@ -27,10 +27,10 @@ pub fn Line.of(story: Story, week: Week) -> Line? {
   if week == story.aid.last_week() { return Line.whistle }
 
   // Each walk has its own lessons, so that line can be news more than once.
-  end = Time { week, tick: walk.ticks - 1 }
+  end = Time.end_of(week)
   news.first_where(line => {
     line.is_true(story, end)
-      and (line == :one_thing or not line.is_true(story, Time { ..end, week: week - 1 }))
+      and (line == :one_thing or not line.is_true(story, Time.end_of(week - 1)))
   })
 }
 

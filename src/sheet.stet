@@ -55,7 +55,7 @@ fn panels(story: Story, at: Tick? = none) -> List<Panel> {
     none => telling_panel(story, i + 1)
   })
 
-  walks + [Panel.at(story, Time { week: last, tick: walk.ticks - 1 })]
+  walks + [Panel.at(story, Time.end_of(last))]
 }
 
 // The pictures are two to a row, and each is `width` wide.

@@ -90,9 +90,7 @@ fn play(edit samples: List<F64>, story: Story, heard: Heard) {
 // One walk's samples. They fade in and out, as the light does between walks.
 fn record(story: Story, week: Week) -> List<F64> {
   var samples = List.filled(walk.ticks * samples_per_tick, 0.0)
-  for heard in story.heard_so_far(Time { week, tick: walk.ticks }) {
-    play(edit samples, story, heard)
-  }
+  for heard in story.heard_so_far(Time.end_of(week)) { play(edit samples, story, heard) }
 
   for i in 0..samples.size {
     ticks_from_edge = F64(min(i, samples.size - 1 - i)) / F64(samples_per_tick)

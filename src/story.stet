@@ -89,7 +89,7 @@ pub fn Story.tell(take aid: Fitting = Fitting.usual()) -> Story {
   var story = Story { aid, street, heard, overwhelmed_in: none, lessons: [] }
   story.overwhelmed_in = story.first_week_of_full_strain()
   story.lessons = learn(story.heard, story.overwhelmed_in)
-  eve = Time { week: story.aid.last_week() - 1, tick: walk.ticks - 1 }
+  eve = Time.end_of(story.aid.last_week() - 1)
   for sound in Sound.all {
     if sound != :whistle and story.settled(sound, eve) < 1.0 { fail refusals.unsettled(sound) }
   }
@@ -99,7 +99,7 @@ pub fn Story.tell(take aid: Fitting = Fitting.usual()) -> Story {
 
 fn Story.first_week_of_full_strain(self) -> Week? {
   for week in 1..=@aid.last_week() {
-    if @strain(Time { week, tick: walk.ticks - 1 }) == 1.0 { return week }
+    if @strain(Time.end_of(week)) == 1.0 { return week }
   }
 
   none
@@ -271,7 +271,7 @@ pub fn wildness_of(strain: F64, settled: F64) -> F64 { strain * (1.0 - settled) 
 // The week in whose walk a sound is first seen to have settled. A lesson may run on into the next.
 fn Story.week_learned(self, sound: Sound) -> Week? {
   for week in 1..=@aid.last_week() {
-    if @settled(sound, Time { week, tick: walk.ticks - 1 }) == 1.0 { return week }
+    if @settled(sound, Time.end_of(week)) == 1.0 { return week }
   }
 
   none
@@ -285,7 +285,7 @@ pub fn Story.diary(self) -> Text {
     diary.add(
       "Week {week}: she hears {count} of the {@street.arrivals.size} notes that come her way.\n"
     )
-    end = Time { week, tick: walk.ticks }
+    end = Time.end_of(week)
     met = Sound.all.filter(sound => {
       @has_met(sound, end) and not @heard.any(note => note.week < week and note.sound() == sound)
     })

@@ -100,6 +100,19 @@ test "her strain never jumps during a walk" {
   }
 }
 
+// So whether a walk is too much never turns on its last few frames.
+test "however the aid is set, a sound that she meets weighs on her fully by the end of that walk" {
+  arrivals = Soundscape.simulate().arrivals
+  for level in 10..=120 {
+    setting = fitting.Setting { low: level, middle: level, high: level, highest: level }
+    heard = hearing.listen(1, setting, arrivals)
+    for sound in Sound.all {
+      first = heard.first_where(note => note.sound() == sound) else continue
+      expect F64(Time.end_of(1).since(first.time())) >= ticks_to_build
+    }
+  }
+}
+
 // What the diary says that she learned in a week.
 fn learned_in_diary(story: Story, week: Week) -> Text {
   diary = story.diary()

@@ -29,6 +29,9 @@ pub fn Time.of_frame(frame: Frame) -> Time {
   Time { week: frame / ticks + 1, tick: frame % ticks }
 }
 
+// A walk's last frame. Every note that reaches her on that walk has done so by then.
+pub fn Time.end_of(week: Week) -> Time { Time { week, tick: ticks - 1 } }
+
 // Every `step`th frame of one week, or of a whole film of `weeks` walks.
 pub fn frames(weeks: Week, week: Week?, step: Int) -> List<Frame> {
   require step >= 1
