@@ -3,6 +3,7 @@ import random
 import ./film { pictures_of }
 import ./fitting { fitting_of }
 import ./lines { expect_true_lines }
+import ./reports { diary }
 import ./sheet { expect_telling_sheet }
 import ./sounds { Arrival, Sound, Soundscape }
 import ./story { Story }
@@ -133,7 +134,7 @@ test "changing the later weeks changes no earlier walk's frames, or its lines in
     changed.push([last, 10, 10, 10, 10])
     other = Story.tell(fitting_of(changed))
     next_entry = "Week {kept + 1}:"
-    expect other.diary().cut_text(next_entry).0 == story.diary().cut_text(next_entry).0
+    expect diary(other).cut_text(next_entry).0 == diary(story).cut_text(next_entry).0
     ticks = [0, 9, dice.below(240), 239]
     is_same = pictures_of(other, kept, ticks) == pictures_of(story, kept, ticks)
     expect is_same

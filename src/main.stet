@@ -6,6 +6,7 @@ import ./film { Width }
 import ./fitting { Fitting, Refusal }
 import ./footage
 import ./output { Output }
+import ./reports
 import ./sheet
 import ./soundtrack
 import ./story { Story }
@@ -123,9 +124,9 @@ fn run(options: Options) {
       out = Output(track.out?.path(), fitting_file)
       out.save(soundtrack.to_wav(story))
     }
-    :diary => io.write_stdout(story.diary())
+    :diary => io.write_stdout(reports.diary(story))
     :aid => io.write_stdout(story.aid.to_text())
-    :chart => io.write_stdout(story.chart())
+    :chart => io.write_stdout(reports.chart(story))
   }
 }
 

@@ -231,7 +231,7 @@ pub fn Story.heard_so_far(self, now: Time) -> List<Heard> {
 }
 
 // The first note of a sound that she heard, if she has heard it yet.
-fn Story.meeting(self, sound: Sound, now: Time) -> Heard? {
+pub fn Story.meeting(self, sound: Sound, now: Time) -> Heard? {
   @heard.first_where(
     note => note.sound() == sound and (note.week, note.arrival.tick) <= (now.week, now.tick)
   )
@@ -267,51 +267,3 @@ pub fn Story.strain(self, now: Time) -> F64 {
 // How much her strain swells a sound, to the eye and the ear alike. It acts only on the share that
 // she hasn't yet learned, so it leaves a settled sound alone.
 pub fn wildness_of(strain: F64, settled: F64) -> F64 { strain * (1.0 - settled) }
-
-// The week in whose walk a sound is first seen to have settled. A lesson may run on into the next.
-fn Story.week_learned(self, sound: Sound) -> Week? {
-  for week in 1..=@aid.last_week() {
-    if @settled(sound, Time.end_of(week)) == 1.0 { return week }
-  }
-
-  none
-}
-
-// A few lines on each week.
-pub fn Story.diary(self) -> Text {
-  var diary = ""
-  for week in 1..=@aid.last_week() {
-    count = @heard.count(note => note.week == week)
-    diary.add(
-      "Week {week}: she hears {count} of the {@street.arrivals.size} notes that come her way.\n"
-    )
-    end = Time.end_of(week)
-    met = Sound.all.filter(sound => {
-      @has_met(sound, end) and not @heard.any(note => note.week < week and note.sound() == sound)
-    })
-
-    if not met.is_empty() { diary.add("  New: {names(met)}.\n") }
-    if @strain(end) == 1.0 { diary.add("  It's far too much.\n") }
-    learned = @lessons.map(note => note.sound()).filter(sound => @week_learned(sound) == week)
-    if not learned.is_empty() { diary.add("  Learned: {names(learned)}.\n") }
-  }
-
-  diary
-}
-
-// A line on each sound, with how many of its notes she hears in each week.
-pub fn Story.chart(self) -> Text {
-  var chart = ""
-  for sound in Sound.all {
-    chart.add("{sound.title()} ({sound.pitch.name}, {@street.loudest(sound)} dB):")
-    for week in 1..=@aid.last_week() {
-      chart.add(" {@heard.count(note => note.week == week and note.sound() == sound)}")
-    }
-
-    chart.add(" of {@street.arrivals.count(arrival => arrival.note.sound == sound)}\n")
-  }
-
-  chart
-}
-
-fn names(some_sounds: [Sound]) -> Text { some_sounds.map(sound => sound.title()).join(", ") }
