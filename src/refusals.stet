@@ -1,8 +1,14 @@
-// A fitting has to let the sounds in as the story does: the buses first, and the whistle last.
+// The four checks that a fitting has to pass to tell the story, in order. The first that isn't met
+// refuses it, and names the first sound at fault.
+// 1. In week 1 she hears the buses, and nothing else.
+// 2. She first hears the whistle in the last walk.
+// 3. She hears every other sound before the last walk.
+// 4. Those have all settled before the last walk begins.
 import ./fitting { Refusal }
 import ./hearing { Heard }
 import ./sounds { Sound, Soundscape }
-import ./walk { Week }
+import ./story { Story }
+import ./walk { Time, Week }
 
 fn is_heard_in(heard: [Heard], sound: Sound, week: Int) -> Bool {
   heard.any(note => note.arrival.note.sound == sound and note.week == week)
@@ -28,7 +34,7 @@ spec fn has_the_rest_before(heard: [Heard], last: Int) -> Bool {
   }
 }
 
-// Fails at the first check that isn't met, and names the first sound at fault.
+// The first three checks, which need only what she hears.
 pub fn check_hearing(street: Soundscape, heard: [Heard], last: Week) {
   claim succeeds
     == (starts_with_buses(heard)
@@ -56,6 +62,16 @@ pub fn check_hearing(street: Soundscape, heard: [Heard], last: Week) {
   }
 }
 
+// The fourth check, which needs her lessons too. After the others, there are at least two walks.
+pub fn check_settling(story: Story) {
+  require story.aid.last_week() > 1
+
+  eve = Time.end_of(story.aid.last_week() - 1)
+  for sound in Sound.all {
+    if sound != :whistle and story.settled(sound, eve) < 1.0 { fail unsettled(sound) }
+  }
+}
+
 fn too_faint(street: Soundscape, sound: Sound, when: Str) -> Refusal {
   Refusal {
     message: "she has to hear the {sound.title()} {when}, and doesn't. "
@@ -71,7 +87,7 @@ fn too_soon(street: Soundscape, sound: Sound, week: Week) -> Refusal {
   }
 }
 
-pub fn unsettled(sound: Sound) -> Refusal {
+fn unsettled(sound: Sound) -> Refusal {
   Refusal {
     message: "the {sound.title()} won't have settled before the last walk begins. "
       + "She only starts learning in the week after she has heard the whole street, "

@@ -1,5 +1,4 @@
 import ./fitting { fitting_of }
-import ./story { Story }
 
 // Why a fitting is refused, or nothing if it's accepted.
 fn refusal_of(rows: [[Int; 5]]) -> Text {

@@ -89,11 +89,7 @@ pub fn Story.tell(take aid: Fitting = Fitting.usual()) -> Story {
   var story = Story { aid, street, heard, overwhelmed_in: none, lessons: [] }
   story.overwhelmed_in = story.first_week_of_full_strain()
   story.lessons = learn(story.heard, story.overwhelmed_in)
-  eve = Time.end_of(story.aid.last_week() - 1)
-  for sound in Sound.all {
-    if sound != :whistle and story.settled(sound, eve) < 1.0 { fail refusals.unsettled(sound) }
-  }
-
+  refusals.check_settling(story)
   story
 }
 
