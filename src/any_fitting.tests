@@ -41,7 +41,8 @@ fn draw_accepted(edit dice: random.Rng) -> (List<[Int; 5]>, Story) {
   }
 }
 
-// The model follows the ticket's words, and shares only the notes and their levels with the code.
+// The model follows README.md on when she hears a note, when she learns a sound and which fittings
+// are refused. It shares only the notes and their levels with the code.
 data Model { at_fault: Sound?, settled_at: Map<Sound, Int> }
 
 fn notes_heard(rows: [[Int; 5]], arrivals: [Arrival], week: Int) -> List<Arrival> {

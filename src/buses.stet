@@ -1,13 +1,12 @@
 // A bus is a box, seen from the south and above, so that it can turn a corner.
 import ./palette
-import ./picture { Color, Picture }
+import ./picture { Picture }
 import ./shapes { Point, Shape, box, disc, point, polygon }
 import ./walk { Bus }
 
 const half_length = 4.4
 const half_width = 1.4
 const height = 3.7
-const paint: Color = 0xc4566a
 
 pub fn draw(edit canvas: Picture, bus: Bus, tick: F64) {
   nose = bus.place(tick, half_length)
@@ -31,7 +30,7 @@ pub fn draw(edit canvas: Picture, bus: Bus, tick: F64) {
 
 fn draw_wall(edit canvas: Picture, from: Point, to: Point, is_side: Bool) {
   length = (to - from).length()
-  canvas.fill(on_wall(box(0.0, -height - 0.05, length, height - 0.35), from, to), paint)
+  canvas.fill(on_wall(box(0.0, -height - 0.05, length, height - 0.35), from, to), palette.dusty_red)
   windows = if is_side { 5 } else { 1 }
   spacing = (length - 0.4) / F64(windows)
   for i in 0..windows {

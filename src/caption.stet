@@ -14,7 +14,7 @@ import ./walk { Time }
 
 const top = 50.8
 const width = F64(street.columns)
-const label_color: picture.Color = 0xc4566a
+const label_color = palette.dusty_red
 
 const week_names = ["one", "two", "three", "four", "five", "six", "seven", "eight", "nine", "ten"]
 

@@ -10,6 +10,7 @@ pub const road: Color = 0x2b3365
 pub const water: Color = 0x27577f
 pub const leaves: Color = 0x2f6f76
 pub const blossom: Color = 0xdcaec6
+pub const dusty_red: Color = 0xc4566a
 
 pub const coral: Color = 0xff6b57
 pub const rose: Color = 0xff9fb2

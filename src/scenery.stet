@@ -13,6 +13,22 @@ const full_spring = 7
 // From 0 in the first week to 1 in full spring.
 fn spring(week: Week) -> F64 { F64(min(week, full_spring) - 1) / F64(full_spring - 1) }
 
+// The clouds go around a track that's wider than the street. A cloud reaches 9.4 cells to the right
+// of its place, so it's out of sight on both sides when it starts over.
+const track_start = -10
+const track_length = 110.0
+
+// Where a cloud's left end is. All of these lengths are in cells.
+fn cloud_place(cloud: Int, now: Time) -> F64 {
+  first_place = -7
+  spacing = 27
+  shift_per_week = 11
+  drift_per_tick = 0.015
+  at_first_frame = first_place + cloud * spacing + now.week * shift_per_week
+  along_track = F64(at_first_frame - track_start) + F64(now.tick) * drift_per_tick
+  along_track.floor_mod(track_length) + F64(track_start)
+}
+
 pub fn draw_sky(edit canvas: Picture, now: Time) {
   season = spring(now.week)
   high = picture.mix(0x7b7fc0, 0x9fb4e0, season)
@@ -26,8 +42,7 @@ pub fn draw_sky(edit canvas: Picture, now: Time) {
 
   canvas.fill(disc(point(64.2, 7.4 - season * 4.2), 2.4), 0xfff1ea)
   for cloud in 0..4 {
-    // A cloud reaches 9.4 cells past x, so it's out of sight on both sides when it starts over.
-    x = (F64(3 + cloud * 27 + now.week * 11) + F64(now.tick) * 0.015).floor_mod(110.0) - 10.0
+    x = cloud_place(cloud, now)
     y = 1.2 + F64(cloud % 2) * 1.1
     puffs = [
       line(point(x, y), point(x + 6.0, y), 0.8),

@@ -1,7 +1,7 @@
 // The sounds that the street makes. Nothing here knows which week it is, or what she can hear.
 import parallel
 import ./shapes { Point, point }
-import ./spread { Spread, Way }
+import ./spread { Spread, Way, tenths_per_cell }
 import ./street { Cell, House }
 import ./walk { Bus }
 
@@ -34,12 +34,16 @@ pub table Sound | pitch: Pitch | loudness: Decibels | doorway: House? | rhythm: 
 
 pub fn Sound.title(self) -> Text { @name.replace("_", " ") }
 
-// The level that's left at the end of a way. It may be below zero.
+// Every sound fades with distance, by this much for each ten cells that it travels.
+const loss_in_ten_cells: Decibels = 3
+
+// The level that's left at the end of a way. It may be below zero. Each loss is rounded down to a
+// whole decibel.
 pub fn Sound.level_after(self, way: Way) -> Int {
   @loudness
-    - way.length * 3 / 100
-    - way.detour * @pitch.shadow / 10
-    - way.blocked * @pitch.blocking / 10
+    - way.length * loss_in_ten_cells / (10 * tenths_per_cell)
+    - way.detour * @pitch.shadow / tenths_per_cell
+    - way.blocked * @pitch.blocking / tenths_per_cell
 }
 
 pub fn Sound.is_made_at(self, tick: Int) -> Bool { @rhythm[tick.floor_mod(@rhythm.size)] == 'x' }
@@ -114,7 +118,7 @@ fn arrival_of(note: Note, wave: Spread) -> Arrival? {
 
   for tick in note.tick..walk.ticks {
     way = wave.way_to(Cell.at(walk.her_place(F64(tick)))) else panic("she keeps to open ground")
-    if way.length <= (tick - note.tick + 1) * cells_per_tick * 10 {
+    if way.length <= (tick - note.tick + 1) * cells_per_tick * tenths_per_cell {
       return Arrival { note, tick, way }
     }
   }

@@ -7,6 +7,8 @@ import ./street { Cell }
 // A length in tenths of a cell.
 pub type Tenths = Int where 0 <= it <= 1_000_000
 
+pub const tenths_per_cell = 10
+
 // The way from a source to a cell. `detour` is how much longer it is than a straight line, which
 // tells how deep the cell lies in the shadow of a building. `blocked` is how much of that straight
 // line is inside houses.
@@ -75,11 +77,15 @@ fn Front.passed_on(self, cell: Cell, next: Cell) -> Front {
   Front { traveled: @traveled + further, corner: @corner }
 }
 
+// Whether the straight line between two cells is open. It takes a step for each cell along the
+// line's longer side, and looks at the cell that's nearest to the line there.
 fn is_clear(from: Cell, to: Cell) -> Bool {
   across = to.column - from.column
   down = to.row - from.row
   count = max(across.abs(), down.abs())
   for i in 1..count {
+    // The line is at from.column + across * i / count. Adding half of the divisor rounds that to
+    // the nearest column, with a tie going up, and all is doubled so that this half is whole.
     column = (from.column * 2 * count + across * 2 * i + count) / (2 * count)
     row = (from.row * 2 * count + down * 2 * i + count) / (2 * count)
     cell = Cell { column, row }
@@ -92,5 +98,6 @@ fn is_clear(from: Cell, to: Cell) -> Bool {
 fn distance(a: Cell, b: Cell) -> F64 { (a.center() - b.center()).length() }
 
 fn tenths(cells: F64) -> Tenths {
-  (cells * 10.0).round().to_int(0, 1_000_000) else panic("no way is shorter than a straight line")
+  (cells * F64(tenths_per_cell)).round().to_int(0, 1_000_000)
+    else panic("no way is shorter than a straight line")
 }

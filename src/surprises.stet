@@ -37,7 +37,8 @@ pub fn Surprise.draw(self, edit canvas: Picture, now: Time) {
         sketch.fill(line(point(side * 1.2, -0.6), point(side * 0.3, 1.2), 0.08), palette.ink)
       }
 
-      for (half_width, color) in [(1.7, 0xc4566a), (1.1, palette.paper), (0.45, 0xc4566a)] {
+      stripes = [(1.7, palette.dusty_red), (1.1, palette.paper), (0.45, palette.dusty_red)]
+      for (half_width, color) in stripes {
         sketch.fill(oval(point(0.0, -1.5), half_width, 1.8), color)
       }
 
