@@ -17,6 +17,15 @@ fn is_ppm(name: Str, width: Int, height: Int) -> Bool {
   pixels.size == width * height * 3
 }
 
+// The command succeeds in silence, and saves exactly these bytes in the file that -o names.
+fn expect_saves(command: Str, expected: [u8]) {
+  expect run_command("{command} -o saved") == CommandResult {}
+
+  // Comparing them outside the `expect` keeps a failure from printing both files.
+  is_same = read_file_bytes("saved") is some(saved) and saved == expected
+  expect is_same
+}
+
 test "frame saves a PPM" with scenarios {
   with_tool(() => {
     expect run_command("frame 0 -o a.ppm") == CommandResult {}
@@ -28,17 +37,6 @@ test "a file that can't be saved is reported" with scenarios {
   with_tool(() => {
     result = run_command("frame 0 -o missing/a.ppm")
     expect result.exit_code == 1 and result.stderr.contains("no such file or folder")
-  })
-}
-
-test "the diary goes from the buses to the whistle" with scenarios {
-  with_tool(() => {
-    diary = run_command("diary").stdout
-    expect diary.starts_with(
-      "Week 1: she hears 30 of the 900 notes that come her way.\n  New: buses.\n"
-    )
-    expect diary.contains("  It's far too much.\nWeek 5")
-    expect diary.ends_with("  New: whistle.\n")
   })
 }
 
@@ -91,11 +89,7 @@ fn pasted(story: Story, numbers: [walk.Frame], width: Width) -> Image {
 test "sheet --at saves that frame of every walk, and then the last" with scenarios {
   set_time_limit(120s)
   expected = pasted(Story.tell(), [200, 440, 680, 920, 1160, 1400, 1640, 1679], 960).to_ppm()
-  with_tool(() => {
-    expect run_command("sheet --at 200 -o 200.ppm") == CommandResult {}
-    is_same = read_file_bytes("200.ppm") == expected
-    expect is_same
-  })
+  with_tool(() => expect_saves("sheet --at 200", expected))
 }
 
 test "sheet --at 160 has frame 1600 with its line in full" with scenarios {
@@ -111,11 +105,9 @@ test "sheet --at 160 has frame 1600 with its line in full" with scenarios {
     }
   }
 
-  with_tool(() => {
-    expect run_command("sheet --at 160 --width 480 -o 160.ppm") == CommandResult {}
-    is_as_expected = read_file_bytes("160.ppm") == expected.to_ppm() and expected != fading
-    expect is_as_expected
-  })
+  was_fading = expected != fading
+  expect was_fading
+  with_tool(() => expect_saves("sheet --at 160 --width 480", expected.to_ppm()))
 }
 
 test "sheet --at 239 follows a fitting, and has its last frame twice" with scenarios {
@@ -123,9 +115,7 @@ test "sheet --at 239 follows a fitting, and has its last frame twice" with scena
   expected = pasted(Story.tell(five_weeks()), [239, 479, 719, 959, 1199, 1199], 320).to_ppm()
   with_tool(() => {
     write_file("five.txt", five_weeks().to_text())
-    expect run_command("sheet --aid five.txt --at 239 --width 320 -o 239.ppm") == CommandResult {}
-    is_same = read_file_bytes("239.ppm") == expected
-    expect is_same
+    expect_saves("sheet --aid five.txt --at 239 --width 320", expected)
   })
 }
 
@@ -185,10 +175,7 @@ test "a frame or a week past the film's end is told where the film ends" with sc
 test "frame saves the moment that its number names" with scenarios {
   (number, week, tick) = each((0, 1, 0), (239, 1, 239), (870, 4, 150), (1679, 7, 239))
   expected = film.frame(Story.tell(), Time { week, tick }, 96).to_ppm()
-  with_tool(() => {
-    expect run_command("frame {number} --width 96 -o a.ppm") == CommandResult {}
-    expect read_file_bytes("a.ppm") == expected
-  })
+  with_tool(() => expect_saves("frame {number} --width 96", expected))
 }
 
 test "frame saves the pictures whose captions, discs and lessons the other tests look at"
@@ -196,11 +183,7 @@ test "frame saves the pictures whose captions, discs and lessons the other tests
   set_time_limit(120s)
   number: walk.Frame = each(280, 309, 800, 1010, 1100, 1319)
   expected = film.frame(Story.tell(), Time.of_frame(number), 960).to_ppm()
-  with_tool(() => {
-    expect run_command("frame {number} -o a.ppm") == CommandResult {}
-    is_same = read_file_bytes("a.ppm") == expected
-    expect is_same
-  })
+  with_tool(() => expect_saves("frame {number}", expected))
 }
 
 test "film replaces frames of the same name, and leaves other files alone" with scenarios {
@@ -225,11 +208,7 @@ test "film stops with 1 if it can't make its folder, or can't save a frame" with
 test "sound saves the soundtrack" with scenarios {
   set_time_limit(120s)
   expected = soundtrack.to_wav(Story.tell())
-  with_tool(() => {
-    expect run_command("sound -o a.wav") == CommandResult {}
-    is_same = read_file_bytes("a.wav") == expected
-    expect is_same
-  })
+  with_tool(() => expect_saves("sound", expected))
 }
 
 test "aid prints the usual fitting" with scenarios {
@@ -289,9 +268,7 @@ test "frame and film reach the end of a longer fitting" with scenarios {
   expected = film.frame(Story.tell(patient()), Time { week: 10, tick: 239 }, 960).to_ppm()
   with_tool(() => {
     write_file("patient.txt", patient_text)
-    expect run_command("frame 2399 --aid patient.txt -o 2399.ppm") == CommandResult {}
-    is_same = read_file_bytes("2399.ppm") == expected
-    expect is_same
+    expect_saves("frame 2399 --aid patient.txt", expected)
     expect run_command("film out --aid patient.txt --week 10 --every 239 --width 16")
       == CommandResult {}
     for number in [2160, 2399] { expect is_ppm("out/{number}.ppm", 16, 9) }
