@@ -20,6 +20,18 @@ pub fn patient() -> Fitting {
   ])
 }
 
+// The same fitting, as a person might write it.
+pub const patient_text = """
+  # A patient fitting
+  1 50 85 90 95
+  2 50 66 90 95
+  3 48 42 80 90
+
+  4\t46 38 38 80  # the birds
+  6 44 30 24 24
+  10 44 30 12 20
+  """
+
 // This one lets in the whole street at once, and takes six weeks.
 pub fn quick() -> Fitting {
   fitting_of([[1, 50, 85, 90, 95], [2, 44, 40, 45, 45], [6, 44, 30, 20, 45]])
