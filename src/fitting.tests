@@ -50,6 +50,9 @@ pub fn sudden(last: Week) -> Fitting {
 // This one takes five weeks, which is as few as there can be.
 pub fn five_weeks() -> Fitting { sudden(5) }
 
+// The same fitting, as a file with a comment in it.
+pub const five_weeks_text: Text = "# my first try\n{five_weeks().to_text()}"
+
 // With this one she learns the buses late in the third walk, and the next three have one setting.
 pub fn late() -> Fitting {
   fitting_of([[1, 50, 85, 90, 95], [2, 50, 59, 52, 49], [7, 50, 59, 20, 49]])

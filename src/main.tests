@@ -1,7 +1,4 @@
 // These tests run the real main on a simulated machine.
-import file_details
-import random
-import system { FakeDisk }
 import server/scenarios {
   CommandResult, main_host, read_file, read_file_bytes, run_command, write_file,
 }
@@ -11,7 +8,7 @@ import ./raster { Image }
 
 pub fn with_tool(scene: fn()) { scenarios.run(main, autostart: false, scene) }
 
-fn is_ppm(name: Str, width: Int, height: Int) -> Bool {
+pub fn is_ppm(name: Str, width: Int, height: Int) -> Bool {
   contents = read_file_bytes(name) else return false
   pixels = contents.strip_prefix("P6\n{width} {height}\n255\n") else return false
   pixels.size == width * height * 3
@@ -30,23 +27,6 @@ test "frame saves a PPM" with scenarios {
   with_tool(() => {
     expect run_command("frame 0 -o a.ppm") == CommandResult {}
     expect is_ppm("a.ppm", 960, 540)
-  })
-}
-
-test "a file that can't be saved is reported" with scenarios {
-  with_tool(() => {
-    result = run_command("frame 0 -o missing/a.ppm")
-    expect result.exit_code == 1 and result.stderr.contains("no such file or folder")
-  })
-}
-
-test "film saves the chosen frames, each as frame would paint it" with scenarios {
-  with_tool(() => {
-    expect run_command("film out/walk --week 4 --every 100 --width 64") == CommandResult {}
-    for number in ["0720", "0820", "0920"] { expect is_ppm("out/walk/{number}.ppm", 64, 36) }
-    expect read_file_bytes("out/walk/0721.ppm") is none
-    expect run_command("frame 820 --width 64 -o a.ppm") == CommandResult {}
-    expect read_file_bytes("a.ppm") == read_file_bytes("out/walk/0820.ppm")
   })
 }
 
@@ -163,25 +143,6 @@ test "frame saves the pictures whose captions, discs and lessons the other tests
   with_tool(() => expect_saves("frame {number}", expected))
 }
 
-test "film replaces frames of the same name, and leaves other files alone" with scenarios {
-  with_tool(() => {
-    for name in ["0000.ppm", "0001.ppm", "notes.txt"] { write_file("out/{name}", "old") }
-    expect run_command("film out --week 1 --every 240 --width 16") == CommandResult {}
-    expect is_ppm("out/0000.ppm", 16, 9)
-    for name in ["0001.ppm", "notes.txt"] { expect read_file("out/{name}") == "old" }
-  })
-}
-
-test "film stops with 1 if it can't make its folder, or can't save a frame" with scenarios {
-  in_the_way = each("out", "out/0001.ppm/keep")
-  with_tool(() => {
-    write_file(in_the_way, "old")
-    result = run_command("film out --week 1 --width 16")
-    expect result.exit_code == 1 and result.stderr.starts_with("street: ")
-    expect read_file(in_the_way) == "old"
-  })
-}
-
 test "sound saves the soundtrack" with scenarios {
   set_time_limit(120s)
   expected = soundtrack.to_wav(Story.tell())
@@ -266,120 +227,7 @@ test "a fitting that can't be read exits with 1" with scenarios {
   })
 }
 
-const my_fitting: Text = "# my first try\n{five_weeks().to_text()}"
-
-test "a picture or a soundtrack isn't saved over its fitting" with scenarios {
-  command =
-    each("sheet --aid mine.txt --width 64 -o mine.txt", "sound --aid mine.txt -o ./mine.txt")
-  with_tool(() => {
-    write_file("mine.txt", my_fitting)
-    result = run_command(command)
-    expect result.exit_code == 2 and result.stdout == "" and result.stderr.contains("mine.txt")
-    expect run_command("aid --aid mine.txt").stdout == five_weeks().to_text()
-  })
-}
-
-fn all_files() -> Map<Text, List<u8>> { main_host().edit_disk(disk => copy disk.files) }
-
-// The fitting is d/mine.txt, and `name` is a link to it.
-fn link_to_fitting(name: Path, is_hard: Bool) {
-  main_host().edit_disk(disk => with Fs, Disk, FileInfo, FileControl = edit disk {
-    (if is_hard {
-      file_details.make_hard_link("d/mine.txt", name)
-    } else {
-      file_details.make_symlink("/here/d/mine.txt", name)
-    }) catch e {
-      panic("{e}")
-    }
-  })
-}
-
-test "no command saves over its fitting, by any name for either" with scenarios {
-  set_time_limit(120s)
-  command = each("frame 0 --width 16", "sheet --width 16", "sheet --at 9 --width 16", "sound")
-  names = ["d/mine.txt", "./d/../d/mine.txt", "/here/d/mine.txt", "soft", "hard"]
-  name = each(names)
-  with_tool(() => {
-    write_file("d/mine.txt", my_fitting)
-    link_to_fitting("soft", is_hard: false)
-    link_to_fitting("hard", is_hard: true)
-    before = all_files()
-    for (aid, out) in [("d/mine.txt", name), (name, "d/mine.txt")] {
-      result = run_command("{command} --aid {aid} -o {out}")
-      expect result.exit_code == 2 and result.stdout == "" and result.stderr.contains(out)
-      expect all_files() == before
-    }
-  })
-}
-
-test "film saves no frame at all if one of them would be its fitting" with scenarios {
-  set_time_limit(120s)
-  frame = each("0000.ppm", "1100.ppm")
-  aid = each("d/{frame}", "d/mine.txt")
-  is_hard = each(true, false)
-  with_tool(() => {
-    write_file("d/mine.txt", my_fitting)
-    link_to_fitting("d/{frame}", is_hard)
-    before = all_files()
-    result = run_command("film d --aid {aid} --every 100 --width 16")
-    expect result.exit_code == 2 and result.stdout == "" and result.stderr.contains(frame)
-    expect all_files() == before
-  })
-}
-
-test "a copy of the fitting is replaced, and a fitting among the frames is left alone"
-    with scenarios {
-  command = each("frame 0 -o d/0000.ppm", "film d --week 1 --every 240")
-  with_tool(() => {
-    for name in ["d/0000.ppm", "d/0001.ppm"] { write_file(name, my_fitting) }
-    expect run_command("{command} --aid d/0001.ppm --width 16") == CommandResult {}
-    expect is_ppm("d/0000.ppm", 16, 9) and read_file("d/0001.ppm") == my_fitting
-  })
-}
-
-test "a shorter film is refused by a folder that has the old one's ending" with scenarios {
-  with_tool(() => {
-    write_file("five.txt", my_fitting)
-    for name in ["1199.ppm", "1200.ppm", "1679.ppm", "2000.txt", "12000.ppm"] {
-      write_file("d/{name}", "old")
-    }
-
-    result = run_command("film d --aid five.txt --week 1 --every 120 --width 16")
-    expect result.exit_code == 2 and result.stdout == "" and result.stderr.contains("1200.ppm")
-    expect run_command("film d --week 1 --every 120 --width 16") == CommandResult {}
-  })
-}
-
-// None of these is a frame's name, though each has a number past the end of any film.
-const other_names = [
-  "02400.ppm", "24000.ppm", "+2400.ppm", "2e10.ppm", "2400.PPM", "2400.ppm~", "2400.ppm.ppm",
-  "2400.txt", "2400", ".2400.ppm", "a2400.ppm", "older/2400.ppm",
-]
-
-test "film leaves no frame after its ending, or else names the first and changes nothing"
-    with scenarios {
-  set_time_limit(120s)
-  weeks = each(5, 7, 10)
-  end = weeks * 240
-  var dice = random.new(weeks * 100 + each(0..12))
-  old_frames =
-    [0, end - 1, end, end + 1, end + dice.below(5000), 9999].filter(_ => dice.below(3) == 0)
-  part = ["--every 700", "--week 1 --every 240", "--week {weeks} --every 239"][dice.below(3)]
-  with_tool(() => {
-    write_file("fit.txt", sudden(weeks).to_text())
-    for name in other_names { write_file("d/{name}", "mine") }
-    for number in old_frames { write_file("d/{number.zero_pad(4)}.ppm", "old") }
-    before = all_files()
-    result = run_command("film d --aid fit.txt --width 16 {part}")
-    if old_frames.filter(number => number >= end).min() is some(first) {
-      expect result.exit_code == 2 and result.stderr.contains("d/{first}.ppm")
-      expect all_files() == before
-    } else {
-      expect result == CommandResult {} and all_files() != before
-      expect other_names.all(name => read_file("d/{name}") == "mine")
-    }
-  })
-}
+pub fn all_files() -> Map<Text, List<u8>> { main_host().edit_disk(disk => copy disk.files) }
 
 test "the plain sheet has a late turning point, and its first two lines in full" with scenarios {
   story = Story.tell(faint())
@@ -415,29 +263,5 @@ test "a frame past a shorter film's end is told where that film ends" with scena
     write_file("five.txt", five_weeks().to_text())
     expect run_command("frame 1200 --aid five.txt")
       == CommandResult { exit_code: 2, stderr: message }
-  })
-}
-
-test "saving over the fitting is reported before a wrong frame, and after a wrong week"
-    with scenarios {
-  (command, fault) = each(
-    ("frame 1200 -o d/0000.ppm", "would replace the fitting"),
-    ("film d --week 6", "--week"),
-    ("film d", "would replace the fitting"),
-  )
-  with_tool(() => {
-    for name in ["d/0000.ppm", "d/1200.ppm"] { write_file(name, my_fitting) }
-    result = run_command("{command} --aid d/0000.ppm")
-    expect result.exit_code == 2 and result.stderr.contains(fault)
-  })
-}
-
-test "film saves nothing if its fitting is kept under the first frame's name" with scenarios {
-  with_tool(() => {
-    write_file("d/0000.ppm", my_fitting)
-    before = all_files()
-    result = run_command("film d --aid d/0000.ppm --every 600 --width 16")
-    expect result.exit_code == 2 and result.stdout == "" and result.stderr.contains("0000.ppm")
-    expect all_files() == before
   })
 }
