@@ -9,12 +9,37 @@ pub fn pictures_of(story: Story, week: Week, ticks: [Int]) -> List<Picture> {
   ticks.map(tick => compose(story, Time { week, tick }))
 }
 
-fn walks_of(aid: Fitting, weeks: [Week]) -> List<(Fitting, Week)> { weeks.map(week => (aid, week)) }
+// All that's painted in one frame.
+pub fn frame_marks(story: Story, now: Time) -> List<Mark> { compose(story, now).marks }
 
-// The harsh fitting's discs are the largest and the longest lived that there can be.
-fn walks_with_discs() -> List<(Fitting, Week)> {
-  walks_of(Fitting.usual(), [1, 2, 3, 4, 5, 6, 7]) + walks_of(harsh(), [1, 3, 4])
+// The same without the camera, the dip in the light or the caption.
+pub fn scene_marks(story: Story, now: Time) -> List<Mark> { scene(story, now).marks }
+
+pub fn walks_of(aid: Fitting, weeks: [Week]) -> List<(Fitting, Week)> {
+  weeks.map(week => (aid, week))
 }
+
+// Where a drawing's marks lie in a picture, if they're all there and in order.
+fn find_drawing(marks: [Mark], drawing: [Mark]) -> Int? {
+  for at in 0..=marks.size - drawing.size {
+    if marks[at..at + drawing.size] == drawing { return at }
+  }
+
+  none
+}
+
+// It isn't told the week, so whoever it draws is doing the same thing on every walk.
+fn maker_of(sound: Sound, voice: Int, tick: Int) -> Prop {
+  place = sound.source(voice, F64(tick))
+  beat = tick - sound.delay(voice)
+  match sound {
+    :buses => prop(place.y, (edit part) => buses.draw(edit part, Bus.all[voice], F64(tick)))
+    :whistle => figure(place, 1.0, (edit part) => people.draw_him(edit part, F64(tick)))
+    else => figure(place, -1.0, (edit part) => people.draw_maker(edit part, sound, beat))
+  }
+}
+
+// What a frame is made of
 
 test "the street covers the whole frame" {
   image = frame(Story.tell(), Time { week: each(1, 7), tick: 0 }, 96)
@@ -32,80 +57,20 @@ test "the couple can be seen all along the walk" {
   }
 }
 
-// Any color that a viewer might call yellow, and not only the whistle's own.
-fn is_yellow(pixel: [u8]) -> Bool {
-  (red, green, blue) = (Int(pixel[0]), Int(pixel[1]), Int(pixel[2]))
-  min(red, green) - blue > 90 and (red - green).abs() < 50
-}
-
-// Painting only mixes colors, and a mix is no greener beside its blue than its greenest part. So
-// colors that pass this can't make a yellow where their edges meet, at any width.
-fn can_mix_to_yellow(mark: Mark) -> Bool {
-  [_, green, blue] = picture.channels(mark.color)
-  Int(green) - Int(blue) > 80
-}
-
-// A pale yellow has too much blue for that, but its red and green still lie together, above it.
-fn is_yellowish(mark: Mark) -> Bool {
-  [red, green, blue] = picture.channels(mark.color)
-  can_mix_to_yellow(mark) or (Int(red) - Int(green)).abs() < Int(min(red, green)) - Int(blue)
-}
-
-test "no frame before the last week has a color that's yellow, or can mix to it" {
-  set_time_limit(120s)
-  (aid, week) = each(
-    walks_of(Fitting.usual(), [1, 2, 3, 4, 5, 6])
-      + walks_of(patient(), [7, 8, 9])
-      + walks_of(harsh(), [3])
-  )
-  story = Story.tell(aid)
-  for tick in 0..walk.ticks {
-    expect not compose(story, Time { week, tick }).marks.any(mark => is_yellowish(mark))
-  }
-}
-
-// The edge of an orange shape once made a mustard pixel on a mint one, in frame 827.
-test "no pixel is yellow in the crowded fourth week" {
-  set_time_limit(120s)
+test "whoever makes a sound is at its source in every walk, from the first frame" {
   story = Story.tell()
-  for tick in 0..walk.ticks {
-    image = frame(story, Time { week: 4, tick }, 96)
-    expect not image.pixels.chunks(3).any(pixel => is_yellow(pixel))
-  }
-}
-
-test "in the last week the only yellow is a thread of tiny dots beside her" {
-  set_time_limit(120s)
-  story = Story.tell(each(Fitting.usual(), patient()))
-  week = story.aid.last_week()
-  for tick in 0..walk.ticks {
-    dots = scene(story, Time { week, tick }).marks.filter(mark => is_yellowish(mark))
-    expect dots.size >= 25 and dots.all(dot => is_yellow(picture.channels(dot.color)))
-
-    // The finished frame adds just the whistle's dot in the caption.
-    finished = compose(story, Time { week, tick })
-    expect finished.marks.count(mark => is_yellowish(mark)) == dots.size + 1
-
-    her_ear = walk.her_place(F64(tick)) - point(0.0, 4.0)
-    for dot in dots {
-      outline = dot.shape.outlines[0]
-      expect outline.all(p => (p - her_ear).length() < 4.0 and (p - outline[0]).length() < 0.3)
+  for week in 1..=story.aid.last_week() {
+    for tick in [0, 1, 119, 239] {
+      marks = scene(story, Time { week, tick }).marks
+      for sound in Sound.all {
+        for voice in 0..sound.voices() {
+          maker = maker_of(sound, voice, tick).drawing.marks
+          expect maker.size >= 5
+          expect find_drawing(marks, maker) is not none
+        }
+      }
     }
   }
-}
-
-test "the thread can be seen in the last frame" {
-  image = frame(Story.tell(), Time.of_frame(1679), 480)
-  expect image.pixels.chunks(3).filter(pixel => is_yellow(pixel)).size > 200
-}
-
-// Where a drawing's marks lie in a picture, if they're all there and in order.
-fn find_drawing(marks: [Mark], drawing: [Mark]) -> Int? {
-  for at in 0..=marks.size - drawing.size {
-    if marks[at..at + drawing.size] == drawing { return at }
-  }
-
-  none
 }
 
 // The layers of a frame that come from her hearing.
@@ -145,64 +110,31 @@ test "every scene is the street that she'd see if she heard nothing, and all tha
   }
 }
 
-// The shapes that a frame has only because of what she hears.
-fn added_by_hearing(story: Story, deaf: Story, now: Time) -> List<shapes.Shape> {
-  silent = scene(deaf, now).marks
-  scene(story, now).marks.filter(mark => not silent.has(mark)).map(mark => mark.shape)
-}
-
-test "all through a lesson, what's on the doorway is behind whatever stands in front of the house" {
+test "a frame is the whole scene through the camera, and then the fade and the caption" {
   set_time_limit(120s)
-  sound = each(Sound.all)
-  house = sound.doorway else return
-  told = Story.tell()
-  lesson = told.lesson(sound) else panic("she learns every sound that has a doorway")
-  (story, deaf) = (hearing_only(told, heard => heard == lesson), hearing_only(told, _ => false))
-  finished = added_by_hearing(story, deaf, Time { week: 7, tick: 0 })
-  for elapsed in 1..=31 {
-    now = Time.of_frame((lesson.week - 1) * walk.ticks + lesson.arrival.tick + elapsed)
-    marks = scene(story, now).marks
-    on_doorway = marks.find_last_where(mark => finished.has(mark.shape)) else panic("it's bare")
-    nearer = props(deaf, now)
-      .filter(part => part.foot > house.door().y + 0.1 and not part.drawing.marks.is_empty())
-    expect not nearer.is_empty()
-
-    // Shapes that are still on their way are in front of it all.
-    flying = doorways.draw(story, sound, now).in_air.marks
-    expect flying.is_empty() == (elapsed >= 29)
-    for part in nearer {
-      at = find_drawing(marks, part.drawing.marks) else panic("a part of the street is missing")
-      expect on_doorway < at
-      expect not marks[..at].any(mark => flying.has(mark))
-    }
-  }
-}
-
-test "whoever makes a sound is at its source in every walk, from the first frame" {
+  week: Week = each(1..=7)
   story = Story.tell()
-  for week in 1..=story.aid.last_week() {
-    for tick in [0, 1, 119, 239] {
-      marks = scene(story, Time { week, tick }).marks
-      for sound in Sound.all {
-        for voice in 0..sound.voices() {
-          maker = maker_of(sound, voice, tick).drawing.marks
-          expect maker.size >= 5
-          expect find_drawing(marks, maker) is not none
-        }
-      }
-    }
+  for tick in 0..walk.ticks {
+    now = Time { week, tick }
+    view = View.at(now, story.strain(now), week == 7)
+    var expected = Picture {}
+    expected.overlay(scene(story, now), place => view.project(place))
+    marks = compose(story, now).marks
+
+    // The light dips only for the half second on each side of the change from one walk to the next.
+    is_dim = (week > 1 and tick < 6) or (week < 7 and tick >= walk.ticks - 6)
+    if is_dim { expected.marks.push(marks[expected.marks.size]) }
+    caption.draw(edit expected, story, now, lines.in_film(story, now))
+    is_whole = marks == expected.marks
+    expect is_whole
   }
 }
 
-// It isn't told the week, so whoever it draws is doing the same thing on every walk.
-fn maker_of(sound: Sound, voice: Int, tick: Int) -> Prop {
-  place = sound.source(voice, F64(tick))
-  beat = tick - sound.delay(voice)
-  match sound {
-    :buses => prop(place.y, (edit part) => buses.draw(edit part, Bus.all[voice], F64(tick)))
-    :whistle => figure(place, 1.0, (edit part) => people.draw_him(edit part, F64(tick)))
-    else => figure(place, -1.0, (edit part) => people.draw_maker(edit part, sound, beat))
-  }
+// What hides what
+
+// A drawing with a later turn hides one with an earlier.
+fn turn_of(marks: [Mark], drawing: [Mark]) -> Int {
+  find_drawing(marks, drawing) else panic("a part of the scene is missing")
 }
 
 // The couple, the buses, the neighbors and the trees, each with the row that it stands on.
@@ -233,28 +165,59 @@ fn wall_patterns(story: Story, now: Time) -> List<Prop> {
     .filter(pattern => not pattern.drawing.marks.is_empty())
 }
 
-// A drawing with a later turn hides one with an earlier.
-fn turn_of(marks: [Mark], drawing: [Mark]) -> Int {
-  find_drawing(marks, drawing) else panic("a part of the scene is missing")
+fn painted(parts: [Prop]) -> Image {
+  raster.paint(Picture { marks: parts.flat_map(part => part.drawing.marks) }, 384, 216, 4.0)
 }
 
-// Whether any edge of a drawing comes inside a disc.
-fn reaches_into(drawing: Picture, disc: blooms.Disc) -> Bool {
-  for outline in drawing.marks.flat_map(mark => mark.shape.outlines) {
-    for i, from in outline {
-      edge = outline[(i + 1) % outline.size] - from
-      length = edge.dot(edge)
-      along = if length > 0.0 {
-        ((disc.center - from).dot(edge) / length).clamp(0.0, 1.0)
-      } else {
-        0.0
-      }
+test "among the houses and all that stands around them, the nearer hides the further" {
+  set_time_limit(120s)
+  story = Story.tell()
+  for tick in 0..walk.ticks {
+    now = Time { week: 6, tick }
+    marks = scene(story, now).marks
+    parts = house_fronts() + wall_patterns(story, now) + figures(story, now)
+    looks_right = painted(parts.sorted_by(part => turn_of(marks, part.drawing.marks)))
+      == painted(parts.sorted_by(part => part.foot))
+    expect looks_right
+  }
+}
 
-      if (from + edge * along - disc.center).length() < disc.radius { return true }
+// The shapes that a frame has only because of what she hears.
+fn added_by_hearing(story: Story, deaf: Story, now: Time) -> List<shapes.Shape> {
+  silent = scene(deaf, now).marks
+  scene(story, now).marks.filter(mark => not silent.has(mark)).map(mark => mark.shape)
+}
+
+test "all through a lesson, what's on the doorway is behind whatever stands in front of the house" {
+  set_time_limit(120s)
+  sound = each(Sound.all)
+  house = sound.doorway else return
+  told = Story.tell()
+  lesson = told.lesson(sound) else panic("she learns every sound that has a doorway")
+  (story, deaf) = (hearing_only(told, heard => heard == lesson), hearing_only(told, _ => false))
+  finished = added_by_hearing(story, deaf, Time { week: 7, tick: 0 })
+  for elapsed in 1..=31 {
+    now = Time.of_frame((lesson.week - 1) * walk.ticks + lesson.arrival.tick + elapsed)
+    marks = scene(story, now).marks
+    on_doorway = marks.find_last_where(mark => finished.has(mark.shape)) else panic("it's bare")
+    nearer = props(deaf, now)
+      .filter(part => part.foot > house.door().y + 0.1 and not part.drawing.marks.is_empty())
+    expect not nearer.is_empty()
+
+    // Shapes that are still on their way are in front of it all.
+    flying = doorways.draw(story, sound, now).in_air.marks
+    expect flying.is_empty() == (elapsed >= 29)
+    for part in nearer {
+      turn = turn_of(marks, part.drawing.marks)
+      expect on_doorway < turn
+      expect not marks[..turn].any(mark => flying.has(mark))
     }
   }
+}
 
-  false
+// The harsh fitting's discs are the largest and the longest lived that there can be.
+fn walks_with_discs() -> List<(Fitting, Week)> {
+  walks_of(Fitting.usual(), [1, 2, 3, 4, 5, 6, 7]) + walks_of(harsh(), [1, 3, 4])
 }
 
 test "a disc is in front of the houses behind it, and keeps to one side of each house all its life" {
@@ -286,6 +249,25 @@ test "a disc is in front of the houses behind it, and keeps to one side of each 
   }
 }
 
+// Whether any edge of a drawing comes inside a disc.
+fn reaches_into(drawing: Picture, disc: blooms.Disc) -> Bool {
+  for outline in drawing.marks.flat_map(mark => mark.shape.outlines) {
+    for i, from in outline {
+      edge = outline[(i + 1) % outline.size] - from
+      length = edge.dot(edge)
+      along = if length > 0.0 {
+        ((disc.center - from).dot(edge) / length).clamp(0.0, 1.0)
+      } else {
+        0.0
+      }
+
+      if (from + edge * along - disc.center).length() < disc.radius { return true }
+    }
+  }
+
+  false
+}
+
 test "a disc in front of the lower terrace hides none of the couple, buses, neighbors or trees" {
   set_time_limit(120s)
   (aid, week) = each(walks_with_discs())
@@ -305,42 +287,7 @@ test "a disc in front of the lower terrace hides none of the couple, buses, neig
   }
 }
 
-fn painted(parts: [Prop]) -> Image {
-  raster.paint(Picture { marks: parts.flat_map(part => part.drawing.marks) }, 384, 216, 4.0)
-}
-
-test "among the houses and all that stands around them, the nearer hides the further" {
-  set_time_limit(120s)
-  story = Story.tell()
-  for tick in 0..walk.ticks {
-    now = Time { week: 6, tick }
-    marks = scene(story, now).marks
-    parts = house_fronts() + wall_patterns(story, now) + figures(story, now)
-    looks_right = painted(parts.sorted_by(part => turn_of(marks, part.drawing.marks)))
-      == painted(parts.sorted_by(part => part.foot))
-    expect looks_right
-  }
-}
-
-test "a frame is the whole scene through the camera, and then the fade and the caption" {
-  set_time_limit(120s)
-  week: Week = each(1..=7)
-  story = Story.tell()
-  for tick in 0..walk.ticks {
-    now = Time { week, tick }
-    view = View.at(now, story.strain(now), week == 7)
-    var expected = Picture {}
-    expected.overlay(scene(story, now), place => view.project(place))
-    marks = compose(story, now).marks
-
-    // The light dips only for the half second on each side of the change from one walk to the next.
-    is_dim = (week > 1 and tick < 6) or (week < 7 and tick >= walk.ticks - 6)
-    if is_dim { expected.marks.push(marks[expected.marks.size]) }
-    caption.draw(edit expected, story, now, lines.in_film(story, now))
-    is_whole = marks == expected.marks
-    expect is_whole
-  }
-}
+// How a walk ends, and how the film does
 
 test "the light dips gradually between two walks" {
   story = Story.tell()
