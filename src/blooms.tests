@@ -22,6 +22,15 @@ pub fn discs_at(story: Story, now: Time) -> List<Disc> {
   })
 }
 
+// The shapes of a note of any sound but the whistle, without its ripples.
+fn Bloom.draw_street_sound(self, edit canvas: Picture) {
+  match @heard.sound() {
+    :buses => @roll(edit canvas)
+    :chain => @zigzag(edit canvas)
+    else => @scatter(edit canvas)
+  }
+}
+
 test "only a note that she has heard blooms, and it opens on the tick that it reaches her" {
   story = Story.tell()
   for frame in 0..story.aid.last_week() * walk.ticks {
@@ -44,12 +53,7 @@ test "a bloom opens at its source" {
   for heard in Story.tell().heard.filter(note => note.week == 4) {
     bloom = Bloom { heard, age: 1.0, spent: 0.02, wildness: 0.0, tameness: 0.0 }
     var canvas = Picture {}
-    match heard.sound() {
-      :buses => bloom.roll(edit canvas)
-      :chain => bloom.zigzag(edit canvas)
-      else => bloom.scatter(edit canvas)
-    }
-
+    bloom.draw_street_sound(edit canvas)
     corners = canvas.marks.flat_map(mark => mark.shape.outlines[0])
     expect not corners.is_empty()
     expect corners.all(corner => (corner - heard.arrival.note.source()).length() < 5.0)
@@ -194,11 +198,7 @@ test "a learned sound still blooms, but small, and makes no more ripples" {
 fn drawn_in_story(story: Story, sound: Sound, now: Time) -> List<Mark> {
   var canvas = Picture {}
   for bloom in blooms_at(story, now).filter(bloom => bloom.heard.sound() == sound) {
-    match sound {
-      :buses => bloom.roll(edit canvas)
-      :chain => bloom.zigzag(edit canvas)
-      else => bloom.scatter(edit canvas)
-    }
+    bloom.draw_street_sound(edit canvas)
   }
 
   canvas.marks

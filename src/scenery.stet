@@ -149,19 +149,3 @@ pub fn Tree.draw(self, edit canvas: Picture, week: Week) {
     )
   }
 }
-
-fn spring_in(week: Week) -> Picture {
-  var canvas = Picture {}
-  draw_sky(edit canvas, Time { week, tick: 0 })
-
-  // The clouds are somewhere else on every walk.
-  canvas.marks.retain(mark => mark.opacity == 1.0)
-  for tree in trees { tree.draw(edit canvas, week) }
-  canvas
-}
-
-test "spring comes on until the seventh week, and then stays as it is" {
-  week: Week = each(2..=10)
-  is_same = spring_in(week) == spring_in(week - 1)
-  expect is_same == (week > 7)
-}

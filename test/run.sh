@@ -2,6 +2,15 @@
 # Runs the built program, $PROGRAM, in an empty folder.
 set -eu
 
+# Takes an exit code and then the arguments. Standard error is left in the file `message`.
+exits_with() {
+  expected=$1
+  shift
+  code=0
+  "$PROGRAM" "$@" 2> message || code=$?
+  [ $code -eq "$expected" ]
+}
+
 # The whole film, at a small size. Each frame has 13 bytes of header and 96 by 54 pixels.
 "$PROGRAM" film frames --width 96
 [ "$(ls frames | wc -l)" -eq 1680 ]
@@ -63,9 +72,7 @@ size=$("$PROGRAM" sheet --at 0 --aid long.txt --width 7680 | wc -c)
 # A wrong week or a refused fitting doesn't even make the folder.
 head -n 3 again.txt > short.txt
 for options in '--week 8' '--week 11 --aid long.txt' '--aid short.txt'; do
-  code=0
-  "$PROGRAM" film refused $options 2> message || code=$?
-  [ $code -eq 2 ]
+  exits_with 2 film refused $options
   [ ! -e refused ]
 done
 
@@ -75,13 +82,6 @@ cp usual.txt mine.txt
 ln -s mine.txt soft
 ln mine.txt linked/0100.ppm
 ln -s ../mine.txt linked/0240.ppm
-exits_with() {
-  expected=$1
-  shift
-  code=0
-  "$PROGRAM" "$@" 2> message || code=$?
-  [ $code -eq "$expected" ]
-}
 exits_with 2 sound --aid mine.txt -o soft
 exits_with 2 frame 0 --aid /dev/stdin -o mine.txt < mine.txt
 exits_with 2 film linked --aid soft --week 1
