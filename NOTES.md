@@ -19,8 +19,8 @@ README.md says what a fitting, a note, strain, a lesson and a line are.
 
 ## Other rules
 ### Fittings
-- A fitting's numbers are plain digits, with no sign. Its lines may end in CR LF, it may begin with a byte-order mark, and a comment may hold any bytes.
-- `aid` prints every line of the fitting, even one that changes nothing, and none of its comments.
+- A fitting's numbers are plain digits, with no sign. Its rows may end in CR LF, it may begin with a byte-order mark, and a comment may hold any bytes.
+- `aid` prints every row of the fitting, even one that changes nothing, and none of its comments.
 - A sound has settled before the last walk only if the diary lists it as learned in an earlier week.
 - Rule 3 is about how sound travels, and not what she hears. A fitting whose low level stays above 82 dB is accepted, though every bus that has come two cells out of its way is then too faint for her.
 
@@ -43,7 +43,7 @@ README.md says what a fitting, a note, strain, a lesson and a line are.
 ### The margin
 - The first walk's line is about the buses, and the last walk's is about the whistle. Each walk between takes the first line that comes true in that walk: her strain first becomes full, the last street sound settles, a lesson begins, she first hears the sparrows, she first hears the cello. With none, only the week's name shows.
 - In the film, a line is blank until it's true, then fades in over 18 frames and stays. The first walk's shows from the first frame if she has heard a bus by then, and otherwise waits for one: with a low level of 90 dB or more in week 1, until frame 11 or 30. The last walk's is true all along, but waits for 150 frames.
-- On a sheet, a line is in full ink from the very frame that it comes true, so with `--at` the last walk's is always printed. Without `--at`, each line has its own best moment, and the sheet takes that one, or the frame at which the line comes true if that's later.
+- On a sheet, a line is in full ink from the very frame that it comes true, so with `--at` the last walk's is always printed. Without `--at`, each line has its own best moment, and the sheet takes that one, or the frame at which the line comes true if that's later. The last walk then has two pictures, and only the second has its line.
 - The aid's bars have one scale in every fitting. They stand still in the first walk, and grow over the first 18 frames of a walk whose setting is new.
 - The row of sounds shows each one from the frame that she first hears it.
 
