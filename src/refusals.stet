@@ -66,6 +66,11 @@ pub fn check_hearing(street: Soundscape, heard: [Heard], last: Week) {
 pub fn check_settling(story: Story) {
   require story.aid.last_week() > 1
 
+  claim succeeds == every sound: Sound {
+    sound == :whistle
+      or story.settled(sound, Time { week: story.aid.last_week() - 1, tick: 239 }) == 1.0
+  }
+
   eve = Time.end_of(story.aid.last_week() - 1)
   for sound in Sound.all {
     if sound != :whistle and story.settled(sound, eve) < 1.0 { fail unsettled(sound) }
