@@ -78,6 +78,8 @@ pub fn Story.tell(take aid: Fitting = Fitting.usual()) -> Story {
   var heard = List<Heard>()
   for week in 1..=aid.last_week() {
     invariant is_in_order(heard)
+
+    // So far she has heard only notes of earlier walks, so adding this one's keeps the order.
     invariant every note in heard { note.week < week and note.arrival.tick < walk.ticks }
 
     heard.append(hearing.listen(week, aid.setting(week), street.arrivals))
